@@ -1,0 +1,161 @@
+// Reads a study file, and checks that its parts agree with each other.
+import json { Json }
+import scan
+import ./equipment { Amount, Boiler, Generator, Limits, Load, Megawatts, Milliseconds, Name }
+import ./equipment { Positive, Stage }
+
+pub data Invalid { message: Text }
+
+pub type Step = Int where 1 <= it <= 100
+
+data StudyFile is Json {
+  nominal_hz: Positive = 60.0,
+  duration_ms: Milliseconds = 30_000,
+  step_ms: Step = 5,
+  generator_trip_ms: Milliseconds = 0,
+  limits: Limits,
+  boiler: Boiler,
+  generators: List<Generator>,
+  loads: List<Load>,
+  stages: List<Stage>,
+  cases: List<CaseEntry>,
+}
+
+data CaseEntry is Json {
+  name: Name,
+  generation_mw: Map<Text, Amount>,
+  load_mw: Map<Text, Megawatts> = Map(),
+  process_steam_t_per_h: Amount,
+  boiler_max_t_per_h: Positive? = none,
+}
+
+// How the mill is running when it loses the grid. The lists line up with the study's.
+pub data Case {
+  name: Text,
+  generation_mw: List<F64?>,  // None for a generator that is stopped.
+  load_mw: List<Megawatts>,
+  process_steam_t_per_h: F64,
+  boiler_max_t_per_h: F64,
+}
+
+pub type Study {
+  pub readonly nominal_hz: Positive,
+  pub readonly duration_ms: Milliseconds,
+  pub readonly step_ms: Step,
+  pub readonly generator_trip_ms: Milliseconds,
+  pub readonly limits: Limits,
+  pub readonly boiler: Boiler,
+  pub readonly generators: List<Generator>,
+  pub readonly loads: List<Load>,
+  pub readonly stages: List<Stage>,
+  pub readonly cases: List<Case>,
+}
+
+pub fn parse(text: Str) -> Study {
+  file = json.decode_strict<StudyFile>(text) catch e { fail invalid_json(text, e) }
+  check_names("generators", file.generators.map(generator => generator.name))
+  check_names("loads", file.loads.map(load => load.name))
+  check_names("stages", file.stages.map(stage => stage.name))
+  check_names("cases", file.cases.map(entry => entry.name))
+  check_limits(file)
+  check_times(file)
+  check(not file.cases.is_empty(), "cases: there has to be at least one")
+
+  Study {
+    nominal_hz: file.nominal_hz,
+    duration_ms: file.duration_ms,
+    step_ms: file.step_ms,
+    generator_trip_ms: file.generator_trip_ms,
+    limits: file.limits,
+    boiler: file.boiler,
+    generators: file.generators,
+    loads: file.loads,
+    stages: file.stages,
+    cases: file.cases.map(entry => resolve_case(file, entry)),
+  }
+}
+
+fn invalid_json(text: Str, e: json.Error) -> Invalid {
+  message = if e.path.is_empty() { "{e.reason}" } else { "{e.path}: {e.reason}" }
+  offset = e.offset else return Invalid { message }
+
+  // Some of the library's reasons give the line already.
+  line = "line {scan.position(text, offset).line}"
+  Invalid { message: if message.contains(line) { message } else { "{line}: {message}" } }
+}
+
+fn check(holds: Bool, message: Str) {
+  if not holds { fail Invalid { message } }
+}
+
+fn check_names(section: Str, names: [Name]) {
+  for at, name in names {
+    check(not names[..at].has(name), "{section}: two are named \"{name}\"")
+  }
+}
+
+fn check_limits(file: StudyFile) {
+  limits = file.limits
+  check(
+    limits.min_hz <= limits.settled_min_hz < file.nominal_hz
+      and file.nominal_hz < limits.settled_max_hz <= limits.max_hz,
+    "limits: needs min_hz <= settled_min_hz < nominal_hz < settled_max_hz <= max_hz",
+  )
+  check(limits.min_bar < file.boiler.setpoint_bar, "limits: min_bar must be below setpoint_bar")
+  for stage in file.stages {
+    check(
+      stage.below_hz < file.nominal_hz,
+      "stage \"{stage.name}\": below_hz must be below nominal_hz",
+    )
+  }
+}
+
+fn check_times(file: StudyFile) {
+  check(
+    file.generator_trip_ms + file.limits.settled_for_ms < file.duration_ms,
+    "duration_ms must be more than generator_trip_ms plus settled_for_ms",
+  )
+
+  // A longer step would print numbers that come from the method and not from the mill.
+  for generator in file.generators {
+    response_ms = generator.fastest_response_s() * 1000.0
+    check(
+      4.0 * F64(file.step_ms) <= response_ms + equipment.rounding,
+      "generator \"{generator.name}\" responds in {response_ms.to_fixed(1)} ms, "
+        + "and step_ms must be at most a quarter of that",
+    )
+  }
+}
+
+fn resolve_case(file: StudyFile, entry: CaseEntry) -> Case {
+  place = "case \"{entry.name}\""
+  check(not entry.generation_mw.is_empty(), "{place}: no generator is running")
+
+  var steam_t_per_h: F64 = entry.process_steam_t_per_h
+  for name, mw in entry.generation_mw {
+    generator = file.generators.first_where(generator => generator.name == name)
+      else fail Invalid { message: "{place}: no generator is named \"{name}\"" }
+    check(mw <= generator.max_mw, "{place}: \"{name}\" is above its max_mw of {generator.max_mw}")
+    steam_t_per_h += mw * generator.steam_t_per_mwh
+  }
+
+  for name, _ in entry.load_mw {
+    check(file.loads.any(load => load.name == name), "{place}: no load is named \"{name}\"")
+  }
+
+  // Every run starts from a steady state, which the boiler has to be able to hold.
+  boiler_max_t_per_h = entry.boiler_max_t_per_h else file.boiler.max_t_per_h
+  check(
+    steam_t_per_h <= boiler_max_t_per_h + equipment.rounding,
+    "{place}: needs {steam_t_per_h.to_fixed(1)} t/h of steam before it loses the grid, "
+      + "and the boiler makes at most {boiler_max_t_per_h}",
+  )
+
+  Case {
+    name: entry.name,
+    generation_mw: file.generators.map(generator => entry.generation_mw.get(generator.name)),
+    load_mw: file.loads.map(load => entry.load_mw.get(load.name) else load.mw),
+    process_steam_t_per_h: entry.process_steam_t_per_h,
+    boiler_max_t_per_h,
+  }
+}

@@ -1,0 +1,70 @@
+import ./samples { small_mill, varied }
+
+fn refusal(from: Str, to: Str) -> Text {
+  _ = varied([(from, to)]) catch Invalid(e) { return e.message }
+  "accepted"
+}
+
+test "a case lines up with the generators and the loads" {
+  mill = varied([(`{"A": 6, "B": 4}`, `{"B": 0}, "load_mw": {"shredder": 1.25}`)])
+  expect mill.cases[0].generation_mw == [none, 0.0]
+  expect mill.cases[0].load_mw == [4, 3, 1.25, 2]
+  expect mill.cases[0].boiler_max_t_per_h == 200.0
+}
+
+test "a mistake in a value is reported with its line" {
+  expect refusal(`"inertia_s": 4`, `"inertia_s": 0`)
+    == "line 8: generators[0].inertia_s: must be from 0.001 to 1000000"
+  expect refusal(`"mw": 4`, `"mw": -4`) == "line 14: loads[0].mw: must be 0 to 1000000"
+  expect refusal(`"mw": 4`, `"mw": 4.0001`)
+    == "line 14: loads[0].mw: must have at most 3 digits after the point"
+  expect refusal(`"inertia_s": 4`, `"inertia_s": "NaN"`)
+    == "line 8: generators[0].inertia_s: must be from 0.001 to 1000000"
+  expect refusal(`"relief_bar": 66`, `"relief_bar": 60`)
+    == "line 5: boiler: relief_bar must be above setpoint_bar"
+}
+
+test "a load can't lose its essential mark by a slip" {
+  expect refusal(`"essential": true, `, "") == "line 14: loads[0].essential: is needed"
+  expect refusal(`"essential": true`, `"esential": true`)
+    == "loads[0].esential: line 14: esential isn't allowed here. Did you mean essential?"
+  expect refusal(`"essential": true`, `"essential": true, "essential": false`)
+    == "line 14: loads[0].essential: appears twice"
+}
+
+test "names are unique, and a case uses only those that exist" {
+  expect refusal(`"name": "mill"`, `"name": "pumps"`) == `loads: two are named "pumps"`
+  expect refusal(`"B": 4`, `"C": 4`) == `case "crush": no generator is named "C"`
+  expect refusal(`"B": 4`, `"A": 4`) == "line 24: cases[0].generation_mw.A: appears twice"
+  expect refusal(`"B": 4}`, `"B": 4}, "load_mw": {"fan": 1}`)
+    == `case "crush": no load is named "fan"`
+}
+
+test "a case has to start in a steady state" {
+  expect refusal(`{"A": 6, "B": 4}`, `{}`) == `case "crush": no generator is running`
+  expect refusal(`"B": 4`, `"B": 8.1`) == `case "crush": "B" is above its max_mw of 8`
+  expect refusal(`"max_t_per_h": 200`, `"max_t_per_h": 90`) == "accepted"
+  expect refusal(`"B": 4}`, `"B": 4}, "boiler_max_t_per_h": 89`)
+    == `case "crush": needs 90.0 t/h of steam before it loses the grid, `
+      + "and the boiler makes at most 89"
+}
+
+test "limits and times have to make sense together" {
+  expect refusal(`"min_hz": 56`, `"min_hz": 59`)
+    == "limits: needs min_hz <= settled_min_hz < nominal_hz < settled_max_hz <= max_hz"
+  expect refusal(`"min_bar": 50`, `"min_bar": 60`) == "limits: min_bar must be below setpoint_bar"
+  expect refusal(`"below_hz": 59`, `"below_hz": 60`)
+    == `stage "first": below_hz must be below nominal_hz`
+  expect refusal("20000", `20000, "generator_trip_ms": 18000`)
+    == "duration_ms must be more than generator_trip_ms plus settled_for_ms"
+  expect refusal("20000", `20000, "step_ms": 50`) == "accepted"
+  expect refusal("20000", `20000, "step_ms": 51`)
+    == `generator "A" responds in 200.0 ms, and step_ms must be at most a quarter of that`
+}
+
+test "a damaged file is read or refused, and never panics" (position: u16, new_byte: u8?) {
+  var bytes = copy small_mill.bytes
+  at = Int(position) % bytes.size
+  if new_byte is some(byte) { bytes[at] = byte } else { bytes.truncate(at) }
+  _ = parse(bytes.utf8_lossy()) catch Invalid(e) { expect not e.message.is_empty() }
+}
