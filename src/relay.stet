@@ -1,0 +1,69 @@
+// An underfrequency relay with a definite time delay. It reads the frequency once in each step.
+
+// Whether the frequency was below the setting in every reading of the last `delay_steps` steps,
+// counting those at both ends.
+pub spec fn has_held(readings: [F64], below_hz: F64, delay_steps: Int) -> Bool {
+  readings.size > delay_steps
+    and every at in readings.size - 1 - delay_steps..readings.size { readings[at] < below_hz }
+}
+
+pub type Action = picks_up | resets | trips
+
+pub type Relay {
+  pub readonly below_hz: F64,
+  pub readonly delay_steps: Size,
+  pub readonly has_tripped: Bool = false,
+  low_readings: Size = 0,  // How many of the latest readings were below the setting.
+
+  // Every reading until the relay tripped.
+  pub readonly readings: ProofOnly<List<F64>> = proof_only([]),
+}
+  claim @low_readings <= @readings.size
+  claim every at in @readings.size - @low_readings..@readings.size { @readings[at] < @below_hz }
+  claim if @low_readings < @readings.size {
+    not (@readings[@readings.size - @low_readings - 1] < @below_hz)
+  }
+  claim @has_tripped == (@low_readings > @delay_steps)
+
+// A time that isn't a whole number of steps is rounded up, so that nothing happens early.
+pub fn steps_for(ms: Size, step_ms: Size) -> Size {
+  require step_ms > 0
+  claim result * step_ms >= ms and (result - 1) * step_ms < ms
+
+  ms.ceil_div(step_ms)
+}
+
+pub fn Relay.new(below_hz: F64, delay_ms: Size, step_ms: Size) -> Relay {
+  require step_ms > 0
+  claim result.delay_steps * step_ms >= delay_ms and identical(result.below_hz, below_hz)
+  claim result.readings.is_empty() and not result.has_tripped
+
+  Relay { below_hz, delay_steps: steps_for(delay_ms, step_ms) }
+}
+
+pub fn Relay.is_timing(self) -> Bool { @low_readings > 0 and not @has_tripped }
+
+// Takes the next reading. A relay that has tripped locks out, and does nothing more.
+pub fn Relay.read(edit self, hz: F64) -> Action? {
+  claim @delay_steps == old @delay_steps and identical(@below_hz, old @below_hz)
+  claim if old @has_tripped {
+    result is none and @has_tripped
+  } else {
+    identical(@readings, old @readings + [hz])
+      and (result == :trips) == has_held(@readings, @below_hz, @delay_steps)
+      and (result == :trips) == @has_tripped
+  }
+
+  if @has_tripped { return none }
+
+  was_timing = @low_readings > 0
+  @readings = proof_only(@readings + [hz])
+  if not (hz < @below_hz) {
+    @low_readings = 0
+    return if was_timing { :resets } else { none }
+  }
+
+  @low_readings += 1
+  @has_tripped = @low_readings > @delay_steps
+  if @has_tripped { :trips } else if was_timing { none } else { :picks_up }
+}
