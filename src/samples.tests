@@ -26,6 +26,9 @@ pub const small_mill = """
     ],
     "cases": [
       \{"name": "crush", "generation_mw": \{"A": 6, "B": 4}, "process_steam_t_per_h": 36}
+    ],
+    "tables": [
+      \{"name": "installed", "shed": \{"first": ["mill"], "second": ["shredder", "irrigation"]}}
     ]
   }
   """

@@ -3,6 +3,7 @@ import json { Json }
 import scan
 import ./equipment { Amount, Boiler, Generator, Limits, Load, Megawatts, Milliseconds, Name }
 import ./equipment { Positive, Stage }
+import ./shedding { Table }
 
 pub data Invalid { message: Text }
 
@@ -19,6 +20,7 @@ data StudyFile is Json {
   loads: List<Load>,
   stages: List<Stage>,
   cases: List<CaseEntry>,
+  tables: List<TableEntry> = [],
 }
 
 data CaseEntry is Json {
@@ -28,6 +30,12 @@ data CaseEntry is Json {
   process_steam_t_per_h: Amount,
   boiler_max_t_per_h: Positive? = none,
 }
+
+// `shed` gives the names of the loads for each stage's name.
+data TableEntry is Json { name: Name, shed: Map<Text, List<Text>> }
+
+// A table that the engineer entered, such as the one that is installed now.
+pub data NamedTable { name: Text, table: Table }
 
 // How the mill is running when it loses the grid. The lists line up with the study's.
 pub data Case {
@@ -49,6 +57,7 @@ pub type Study {
   pub readonly loads: List<Load>,
   pub readonly stages: List<Stage>,
   pub readonly cases: List<Case>,
+  pub readonly tables: List<NamedTable>,
 }
 
 pub fn parse(text: Str) -> Study {
@@ -57,6 +66,7 @@ pub fn parse(text: Str) -> Study {
   check_names("loads", file.loads.map(load => load.name))
   check_names("stages", file.stages.map(stage => stage.name))
   check_names("cases", file.cases.map(entry => entry.name))
+  check_names("tables", file.tables.map(entry => entry.name))
   check_limits(file)
   check_times(file)
   check(not file.cases.is_empty(), "cases: there has to be at least one")
@@ -72,6 +82,7 @@ pub fn parse(text: Str) -> Study {
     loads: file.loads,
     stages: file.stages,
     cases: file.cases.map(entry => resolve_case(file, entry)),
+    tables: file.tables.map(entry => resolve_table(file, entry)),
   }
 }
 
@@ -158,4 +169,23 @@ fn resolve_case(file: StudyFile, entry: CaseEntry) -> Case {
     process_steam_t_per_h: entry.process_steam_t_per_h,
     boiler_max_t_per_h,
   }
+}
+
+fn resolve_table(file: StudyFile, entry: TableEntry) -> NamedTable {
+  place = "table \"{entry.name}\""
+  var table = Table.empty(file.loads)
+  for stage_name, load_names in entry.shed {
+    stage = file.stages.find_where(stage => stage.name == stage_name)
+      else fail Invalid { message: "{place}: no stage is named \"{stage_name}\"" }
+    for name in load_names {
+      load = file.loads.find_where(load => load.name == name)
+        else fail Invalid { message: "{place}: no load is named \"{name}\"" }
+      check(table.stage_of[load] is none, "{place}: \"{name}\" is listed twice")
+      table.assign(load, stage) catch shedding.EssentialLoad(_) {
+        fail Invalid { message: "{place}: \"{name}\" is essential, and can't be shed" }
+      }
+    }
+  }
+
+  NamedTable { name: entry.name, table }
 }

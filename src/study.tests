@@ -62,6 +62,17 @@ test "limits and times have to make sense together" {
     == `generator "A" responds in 200.0 ms, and step_ms must be at most a quarter of that`
 }
 
+test "a table gives each load one stage at most, and an essential load none" {
+  table = varied([]).tables[0].table
+  expect table.stage_of == [none, 0, 1, 1]
+  expect table.loads_of(1) == [2, 3] and table.load_count() == 3
+  expect refusal(`["mill"]`, `["pumps"]`)
+    == `table "installed": "pumps" is essential, and can't be shed`
+  expect refusal(`["mill"]`, `["shredder"]`) == `table "installed": "shredder" is listed twice`
+  expect refusal(`["mill"]`, `["fan"]`) == `table "installed": no load is named "fan"`
+  expect refusal(`"first": [`, `"third": [`) == `table "installed": no stage is named "third"`
+}
+
 test "a damaged file is read or refused, and never panics" (position: u16, new_byte: u8?) {
   var bytes = copy small_mill.bytes
   at = Int(position) % bytes.size
