@@ -1,0 +1,53 @@
+import ./samples { varied }
+
+// The installed table after readings that are 50 ms apart. Its first stage takes 2 steps to trip
+// below 59 Hz, its second takes 3 below 58 Hz, and the breakers take 1.
+fn after(readings: [F64]) -> Protection {
+  mill = varied([])
+  var protection = Protection(mill.stages, mill.tables[0].table, 50)
+  for step, hz in readings { protection.read(step, hz) }
+  protection
+}
+
+test "a stage's loads go when its delay and its breaker time have passed" {
+  opening = after([58.5; 3])
+  expect opening.breakers.sheds.is_empty() and opening.is_busy()
+  open = after([58.5; 4])
+  expect open.breakers.sheds == [Shed { step: 3, stage: 0, load: 1 }] and not open.is_busy()
+}
+
+test "a recovery doesn't call back a trip" {
+  expect after([58.5, 58.5, 58.5, 60.0]).breakers.sheds == [Shed { step: 3, stage: 0, load: 1 }]
+}
+
+test "a stage with no loads stays out of the timeline" {
+  mill = varied([])
+  var protection = Protection(mill.stages, Table.empty(mill.loads), 50)
+  protection.read(0, 50.0)
+  expect protection.relay_events.is_empty() and not protection.is_busy()
+}
+
+table Reading | hz: F64 {
+  normal      | 60.0
+  low         | 58.5
+  very_low    | 57.0
+}
+
+test "sheds what a search of the readings finds" (dips: List<(Reading, Bool)>) {
+  var readings = List<F64>()
+  for (reading, is_long) in dips {
+    readings.grow_by(if is_long { 3 } else { 1 }, reading.hz)
+  }
+
+  var expected = List<Shed>()
+  for (load, stage, below_hz, delay) in [(1, 0, 59.0, 2), (2, 1, 58.0, 3), (3, 1, 58.0, 3)] {
+    for trip in delay..readings.size - 1 {
+      if readings[trip - delay..trip + 1].all(hz => hz < below_hz) {
+        expected.push(Shed { step: trip + 1, stage, load })
+        break
+      }
+    }
+  }
+
+  expect after(readings).breakers.sheds == expected.sorted_by(shed => shed.step)
+}
