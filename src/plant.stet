@@ -1,0 +1,173 @@
+// The physics of the island: one bus, on which every rotor turns together, and one steam header.
+// Speed is a fraction of nominal. Powers are in MW, and steam flows in t/h.
+import ./equipment { Boiler, Generator, SpeedExponent }
+import ./study { Case, Study }
+
+// A generator that is running.
+data Unit {
+  position: Size,  // In the study's generators.
+  setpoint_mw: F64,
+  max_mw: F64,
+  gain_mw: F64,
+  stored_mj: F64,
+  steam_t_per_mwh: F64,
+  governor_share: F64,
+  turbine_share: F64,
+  valve_mw: F64,  // The valve's opening, as the power that it passes at the boiler's setpoint.
+  shaft_mw: F64,
+}
+
+// How much of the way to its input a first-order lag moves in one step.
+fn lag_share(lag_s: F64, step_s: F64) -> F64 { 1.0 - (-step_s / lag_s).exp() }
+
+fn Unit.new(position: Size, generator: Generator, mw: F64, step_s: F64) -> Unit {
+  Unit {
+    position,
+    setpoint_mw: mw,
+    max_mw: generator.max_mw,
+    gain_mw: generator.gain_mw(),
+    stored_mj: generator.stored_mj(),
+    steam_t_per_mwh: generator.steam_t_per_mwh,
+    governor_share: lag_share(generator.governor_lag_s, step_s),
+    turbine_share: lag_share(generator.turbine_lag_s, step_s),
+    valve_mw: mw,
+    shaft_mw: mw,
+  }
+}
+
+// The droop line, between a shut valve and a wide open one.
+fn Unit.asked_mw(self, speed: F64) -> F64 {
+  (@setpoint_mw + @gain_mw * (1.0 - speed)).clamp(0.0, @max_mw)
+}
+
+// A load that is connected and running.
+data Feeder { position: Size, mw: F64, stored_mj: F64, speed_exponent: SpeedExponent }
+
+pub type Plant {
+  nominal_hz: F64,
+  step_s: F64,
+  boiler: Boiler,
+  boiler_max_t_per_h: F64,
+  process_t_per_h: F64,
+  firing_share: F64,
+  units: List<Unit>,
+  feeders: List<Feeder>,
+
+  // Totals over `units` and `feeders`, which `add_up` keeps current.
+  mw_by_exponent: [F64; 4] = [0.0; 4],
+  stored_mj: F64 = 0.0,
+
+  speed: F64 = 1.0,
+  made_t_per_h: F64 = 0.0,
+  pub readonly bar: F64,
+}
+
+// The steady state at the moment of separation. Whatever the grid was taking or giving is now a
+// surplus or a deficit.
+pub fn Plant.new(mill: Study, case: Case) -> Plant {
+  step_s = F64(mill.step_ms) / 1000.0
+  var units = List<Unit>(), feeders = List<Feeder>()
+  for position, generator in mill.generators {
+    if case.generation_mw[position] is some(mw) {
+      units.push(Unit(position, generator, mw, step_s))
+    }
+  }
+
+  for position, load in mill.loads {
+    mw = F64(case.load_mw[position])
+    if mw == 0.0 { continue }
+
+    // A lightly loaded motor has the same rotor, so inertia goes by the load's own `mw`.
+    stored_mj = load.inertia_s * F64(load.mw)
+    feeders.push(Feeder { position, mw, stored_mj, speed_exponent: load.speed_exponent })
+  }
+
+  var plant = Plant {
+    nominal_hz: mill.nominal_hz,
+    step_s,
+    boiler: mill.boiler,
+    boiler_max_t_per_h: case.boiler_max_t_per_h,
+    process_t_per_h: case.process_steam_t_per_h,
+    firing_share: lag_share(mill.boiler.firing_lag_s, step_s),
+    units,
+    feeders,
+    bar: mill.boiler.setpoint_bar,
+  }
+
+  plant.made_t_per_h = plant.drawn_t_per_h()
+  plant.add_up()
+  plant
+}
+
+fn Plant.add_up(edit self) {
+  @stored_mj = @units.sum(unit => unit.stored_mj) + @feeders.sum(feeder => feeder.stored_mj)
+  @mw_by_exponent = [0.0; 4]
+  for feeder in @feeders { @mw_by_exponent[feeder.speed_exponent] += feeder.mw }
+}
+
+pub fn Plant.trip_generator(edit self, position: Size) {
+  @units.retain(unit => unit.position != position)
+  if @units.is_empty() {
+    panic("the last generator's trip is a blackout, and isn't simulated")
+  }
+
+  @add_up()
+}
+
+// The load's motors take their inertia with them.
+pub fn Plant.shed_load(edit self, position: Size) {
+  @feeders.retain(feeder => feeder.position != position)
+  @add_up()
+}
+
+pub fn Plant.hz(self) -> F64 { @speed * @nominal_hz }
+
+fn Plant.load_mw(self, speed: F64) -> F64 {
+  terms = @mw_by_exponent
+  terms[0] + speed * (terms[1] + speed * (terms[2] + speed * terms[3]))
+}
+
+// The flow through each valve is in proportion to the pressure.
+fn Plant.drawn_t_per_h(self) -> F64 {
+  at_setpoint = @process_t_per_h + @units.sum(unit => unit.valve_mw * unit.steam_t_per_mwh)
+  at_setpoint * (@bar / @boiler.setpoint_bar)
+}
+
+// The shortfall, in t/h, that lowers the pressure by one bar in a second.
+fn Plant.storage(self) -> F64 { @boiler.storage_kg_per_bar * 3.6 }
+
+pub fn Plant.step(edit self) {
+  @step_rotors()
+  @step_steam()
+}
+
+// The governor acts on the speed at the start of the step, and the turbine on the valve at its end.
+// Those two errors of half a step cancel, so keep them in this order.
+fn Plant.step_rotors(edit self) {
+  speed = @speed
+  pressure = @bar / @boiler.setpoint_bar
+  var mean_shaft_mw = 0.0
+  for edit unit in @units {
+    unit.valve_mw += (unit.asked_mw(speed) - unit.valve_mw) * unit.governor_share
+    change_mw = (unit.valve_mw * pressure - unit.shaft_mw) * unit.turbine_share
+    mean_shaft_mw += unit.shaft_mw + change_mw / 2.0
+    unit.shaft_mw += change_mw
+  }
+
+  // The swing equation, as a balance of kinetic energy. Rotors with none left have stopped.
+  gained_mj = (mean_shaft_mw - @load_mw(speed)) * @step_s
+  @speed = max(speed * speed + gained_mj / @stored_mj, 0.0).sqrt()
+}
+
+// The firing follows the steam that is drawn, plus a correction for the pressure. That correction's
+// gain gives the loop a damping ratio of 0.7, as a well tuned controller has.
+fn Plant.step_steam(edit self) {
+  drawn = @drawn_t_per_h()
+  storage = @storage()
+  correction = (@boiler.setpoint_bar - @bar) * (storage / (2.0 * @boiler.firing_lag_s))
+  asked = (drawn + correction).clamp(0.0, @boiler_max_t_per_h)
+  @made_t_per_h += (asked - @made_t_per_h) * @firing_share
+
+  // The safety valves vent whatever would raise the pressure above their setting.
+  @bar = (@bar + (@made_t_per_h - drawn) * (@step_s / storage)).clamp(0.0, @boiler.relief_bar)
+}

@@ -1,0 +1,78 @@
+// Runs one scenario under one shedding table, and judges it.
+import ./equipment { Thousandths }
+import ./plant { Plant }
+import ./protection { Protection }
+import ./relay
+import ./scenario { Scenario }
+import ./shedding { Table }
+import ./study { Study }
+import ./watch { Reading, Watch }
+
+pub type Failure =
+  | steam_lost(ms: Int)
+  | underfrequency(ms: Int)
+  | overfrequency(ms: Int)
+  | unsettled
+
+pub data Outcome {
+  watch: Watch,
+  protection: Protection,
+  failures: List<Failure>,
+  shed_mw: Thousandths,
+  disruption: Thousandths,
+}
+
+pub fn Outcome.survives(self) -> Bool { @failures.is_empty() }
+
+pub fn simulate(mill: Study, scenario: Scenario, table: Table) -> Outcome {
+  // A survivor was watched to the end, and never left the limits of pressure or frequency.
+  claim if result.survives() {
+    (result.watch.readings.size - 1) * mill.step_ms >= mill.duration_ms
+      and every reading in result.watch.readings {
+        reading.bar >= mill.limits.min_bar
+          and mill.limits.min_hz <= reading.hz <= mill.limits.max_hz
+      }
+  }
+
+  case = mill.cases[scenario.case]
+  last_step = relay.steps_for(mill.duration_ms, mill.step_ms)
+  trip_step = relay.steps_for(mill.generator_trip_ms, mill.step_ms)
+  var plant = Plant(mill, case), protection = Protection(mill.stages, table, mill.step_ms)
+  var watch = Watch(mill.limits, Reading { ms: 0, hz: plant.hz(), bar: plant.bar })
+  for step in 0..last_step + 1 {
+    invariant watch.readings.size == step and identical(watch.limits, mill.limits)
+
+    if step > 0 { plant.step() }
+    watch.record(Reading { ms: step * mill.step_ms, hz: plant.hz(), bar: plant.bar })
+
+    // Lost steam doesn't end the run, so that the report shows what the frequency did after it.
+    if watch.collapse is not none { break }
+    if step == trip_step and scenario.tripped is some(tripped) { plant.trip_generator(tripped) }
+
+    already_shed = protection.breakers.sheds.size
+    protection.read(step, plant.hz())
+    for shed in protection.breakers.sheds[already_shed..] { plant.shed_load(shed.load) }
+  }
+
+  sheds = protection.breakers.sheds
+  shed_mw: Thousandths = sheds.sum(shed => case.load_mw[shed.load])
+  disruption: Thousandths =
+    sheds.sum(shed => case.load_mw[shed.load] * mill.loads[shed.load].weight)
+  failures = judge(watch)
+  Outcome { watch, protection, failures, shed_mw, disruption }
+}
+
+fn judge(watch: Watch) -> List<Failure> {
+  claim if result.is_empty() { watch.steam_lost_ms is none and watch.collapse is none }
+
+  var failures = List<Failure>()
+  if watch.steam_lost_ms is some(ms) { failures.push(:steam_lost(ms)) }
+  if watch.collapse is some(reading) {
+    is_over = reading.hz > watch.limits.max_hz
+    failures.push(if is_over { :overfrequency(reading.ms) } else { :underfrequency(reading.ms) })
+    return failures
+  }
+
+  if not watch.has_settled() { failures.push(:unsettled) }
+  failures
+}
