@@ -1,5 +1,5 @@
 // Runs one scenario under one shedding table, and judges it.
-import ./equipment { Thousandths }
+import ./equipment { Limits, Thousandths }
 import ./plant { Plant }
 import ./protection { Protection }
 import ./relay
@@ -13,6 +13,9 @@ pub type Failure =
   | underfrequency(ms: Int)
   | overfrequency(ms: Int)
   | unsettled
+  | steam_running_out
+  | drifting
+  | still_shedding
 
 pub data Outcome {
   watch: Watch,
@@ -58,11 +61,11 @@ pub fn simulate(mill: Study, scenario: Scenario, table: Table) -> Outcome {
   shed_mw: Thousandths = sheds.sum(shed => case.load_mw[shed.load])
   disruption: Thousandths =
     sheds.sum(shed => case.load_mw[shed.load] * mill.loads[shed.load].weight)
-  failures = judge(watch)
+  failures = judge(watch, plant, protection)
   Outcome { watch, protection, failures, shed_mw, disruption }
 }
 
-fn judge(watch: Watch) -> List<Failure> {
+fn judge(watch: Watch, plant: Plant, protection: Protection) -> List<Failure> {
   claim if result.is_empty() { watch.steam_lost_ms is none and watch.collapse is none }
 
   var failures = List<Failure>()
@@ -74,5 +77,18 @@ fn judge(watch: Watch) -> List<Failure> {
   }
 
   if not watch.has_settled() { failures.push(:unsettled) }
+  if failures.is_empty() and trouble_ahead(watch.limits, plant, protection) is some(failure) {
+    failures.push(failure)
+  }
+
   failures
+}
+
+// A run is short beside a boiler's lag, so one mustn't pass just because it ended in time.
+fn trouble_ahead(limits: Limits, plant: Plant, protection: Protection) -> Failure? {
+  bar = plant.lowest_bar_ahead() else return :steam_running_out
+  if bar < limits.min_bar { return :steam_running_out }
+  if not plant.can_balance(limits.settled_min_hz, limits.settled_max_hz, bar) { return :drifting }
+  if protection.is_busy() { return :still_shedding }
+  none
 }

@@ -51,3 +51,54 @@ test "lost steam fails a scenario although frequency and pressure both recover" 
 test "a frequency that stays outside the settled band fails" {
   expect outcome([(`"settled_min_hz": 58.5`, `"settled_min_hz": 59.8`)]).failures == [:unsettled]
 }
+
+test "a boiler that can never catch up fails, while the pressure is still good" {
+  ran = outcome([(`"max_t_per_h": 200`, `"max_t_per_h": 95`)])
+  expect ran.watch.lowest_bar > 59.0 and ran.failures == [:steam_running_out]
+}
+
+test "a pressure that will cross the limit after the run fails" {
+  slow_boiler = [(`bar": 1000`, `bar": 100`), (`lag_s": 20`, `lag_s": 600`)]
+  expect outcome(slow_boiler + [(`"min_bar": 50`, `"min_bar": 58`)]).failures
+    == [:steam_running_out]
+  expect outcome(slow_boiler + [(`"min_bar": 50`, `"min_bar": 58`), ("20000", "200000")]).failures
+    is [:steam_lost(_), ..]
+}
+
+test "a deficit that is too small to show within the run fails" {
+  ran = outcome([(`{"A": 6, "B": 4}`, `{"A": 10}`), (`"mw": 4`, `"mw": 2.01`)])
+  expect ran.watch.latest.hz > 59.8 and ran.failures == [:drifting]
+}
+
+test "a run that ends while a relay is timing fails" {
+  ran = outcome([(`"below_hz": 59, "delay_ms": 100`, `"below_hz": 59.9, "delay_ms": 30000`)])
+  expect ran.failures == [:still_shedding]
+}
+
+type Tenths = Int where 0 <= it <= 80
+type Storage = Int where 10 <= it <= 300
+type Headroom = Int where 0 <= it <= 30
+
+test "a survivor still has its steam and its generators ten minutes later" (
+  a: Tenths,
+  b: Tenths,
+  storage: Storage,
+  headroom: Headroom,
+  trips_b: Bool,
+) {
+  set_time_limit(120s)
+  steam = 36.0 + 0.5 * F64(a) + 0.6 * F64(b) + F64(headroom)
+  text = samples.varied_text([
+    (`"A": 6, "B": 4`, "\"A\": {F64(a) / 10.0}, \"B\": {F64(b) / 10.0}"),
+    (`bar": 1000`, "bar\": {storage}"),
+    (`"max_t_per_h": 200`, "\"max_t_per_h\": {steam}"),
+    ("20000", `20000, "step_ms": 20`),
+  ])
+  scenario = Scenario { case: 0, tripped: if trips_b { 1 } else { none } }
+  short = study.parse(text)
+  if not simulate(short, scenario, short.tables[0].table).survives() { return }
+
+  long = study.parse(text.replace("20000", "600000"))
+  watch = simulate(long, scenario, long.tables[0].table).watch
+  expect watch.steam_lost_ms is none and watch.collapse is none
+}
