@@ -2,19 +2,28 @@
 import cli
 import io
 import system
-import ./study
+import ./report { Report }
+import ./study { Study }
 
 // Simulates a sugar mill that loses the grid, and finds which loads its relays must shed.
 data Options {
   file: cli.File,  // the study, in JSON
+  table: Text,     // test this table of the study
 }
 
-Options is cli.Cli { file as "STUDY" }
+Options is cli.Cli { file as "STUDY", table as "--table NAME" }
+
+fn named_table_report(mill: Study, name: Str) -> Report {
+  named = mill.tables.first_where(named => named.name == name)
+    else fail study.Invalid { message: "no table is named \"{name}\"" }
+  report.of_table(mill, "Table \"{name}\"", named.table)
+}
 
 fn run(options: Options) -> u8 {
   mill = study.parse(io.read_text(options.file.path()))
-  Console.print(mill.cases.size.with_noun("operating case", "operating cases"))
-  0
+  found = named_table_report(mill, options.table)
+  io.with_stdout(add => add(found.text))
+  if found.survives { 0 } else { 1 }
 }
 
 fn main() -> u8 {

@@ -2,6 +2,8 @@
 import server/scenarios { CommandResult, run_command }
 import ./samples { varied_text }
 
+const installed_report: [u8] = embed "../test/installed.out"
+
 // Runs the command, with the varied small mill in mill.json.
 fn with_mill(edits: [(Str, Str)], scene: fn()) {
   scenarios.run(main, autostart: false, files: [("mill.json", varied_text(edits))], scene)
@@ -13,7 +15,32 @@ fn refused(message: Str) -> CommandResult {
 
 test "a study that can't be read or is wrong exits with 2" with scenarios {
   with_mill([(`"B": 4`, `"C": 4`)], () => {
-    expect run_command("x") == refused(`"x": no such file or folder`)
-    expect run_command("mill.json") == refused(`case "crush": no generator is named "C"`)
+    expect run_command("x --table installed") == refused(`"x": no such file or folder`)
+    expect run_command("mill.json --table installed")
+      == refused(`case "crush": no generator is named "C"`)
+  })
+}
+
+test "a table that survives is printed with its extremes" with scenarios {
+  with_mill([], () => {
+    expect run_command("mill.json --table installed")
+      == CommandResult { stdout: installed_report.utf8_lossy() }
+    expect run_command("mill.json --table x") == refused(`no table is named "x"`)
+  })
+}
+
+test "a table that loses steam exits with 1" with scenarios {
+  with_mill([(`bar": 1000`, `bar": 30`), (`"min_bar": 50`, `"min_bar": 59`)], () => {
+    ran = run_command("mill.json --table installed")
+    expect ran.exit_code == 1 and ran.stdout.contains("This table FAILS 1 of 3 scenarios")
+    expect ran.stdout.contains("FAILS: steam pressure lost at ")
+  })
+}
+
+test "the trip of a lone generator is reported, and isn't held against the table" with scenarios {
+  with_mill([(`"A": 6, "B": 4`, `"A": 9`)], () => {
+    ran = run_command("mill.json --table installed")
+    expect ran.exit_code == 0 and ran.stdout.contains("BLACKOUT: no generator is left")
+    expect ran.stdout.contains("That leaves out 1 trip of a case's only generator")
   })
 }
