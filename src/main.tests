@@ -21,7 +21,7 @@ test "a study that can't be read or is wrong exits with 2" with scenarios {
   })
 }
 
-test "a table that survives is printed with its extremes" with scenarios {
+test "a table that survives is printed with its extremes and timelines" with scenarios {
   with_mill([], () => {
     expect run_command("mill.json --table installed")
       == CommandResult { stdout: installed_report.utf8_lossy() }
@@ -34,6 +34,7 @@ test "a table that loses steam exits with 1" with scenarios {
     ran = run_command("mill.json --table installed")
     expect ran.exit_code == 1 and ran.stdout.contains("This table FAILS 1 of 3 scenarios")
     expect ran.stdout.contains("FAILS: steam pressure lost at ")
+    expect ran.stdout.contains(" s  steam pressure falls below 59 bar\n")
   })
 }
 
@@ -42,5 +43,14 @@ test "the trip of a lone generator is reported, and isn't held against the table
     ran = run_command("mill.json --table installed")
     expect ran.exit_code == 0 and ran.stdout.contains("BLACKOUT: no generator is left")
     expect ran.stdout.contains("That leaves out 1 trip of a case's only generator")
+  })
+}
+
+test "a timeline stops at a collapse, and leaves out a trip that never came" with scenarios {
+  late_trip = ("20000", `20000, "generator_trip_ms": 9000`)
+  with_mill([late_trip, (`"mw": 4`, `"mw": 40`)], () => {
+    ran = run_command("mill.json --table installed")
+    expect ran.exit_code == 1 and ran.stdout.count(" s  generators trip at 55.") == 3
+    expect not ran.stdout.contains("9.000 s")
   })
 }

@@ -2,10 +2,11 @@
 import printf
 import unicode { Align }
 import ./equipment { Thousandths }
+import ./relay
 import ./run { Failure, Outcome }
 import ./scenario { Scenario }
 import ./shedding { Table }
-import ./study { Study }
+import ./study { Case, Study }
 
 // A blackout isn't simulated, so it has no outcome.
 data Entry { scenario: Scenario, outcome: Outcome? }
@@ -22,13 +23,14 @@ pub fn of_table(mill: Study, heading: Str, table: Table) -> Report {
   outcomes = entries.filter_map(entry => entry.outcome)
   failed = outcomes.count(outcome => not outcome.survives())
   disruption = outcomes.sum(outcome => outcome.disruption)
-  sections = [
+  sections: List<Text> = [
     section(heading, stage_rows(mill, table), [:left, :right, :right, :right]),
     "This table {verdict(failed, outcomes.size)}, with a disruption of {disruption}.\n"
       + blackout_warning(entries.size - outcomes.size),
     extremes(mill, entries),
   ]
-  Report { text: sections.join("\n"), survives: failed == 0 }
+  timelines = entries.filter_map(entry => timeline(mill, entry.scenario, try entry.outcome))
+  Report { text: (sections + timelines).join("\n"), survives: failed == 0 }
 }
 
 fn section(heading: Str, rows: [List<Text>], alignments: [Align]) -> Text {
@@ -102,4 +104,69 @@ fn describe(failure: Failure) -> Text {
     :drifting => "frequency is drifting out of the band"
     :still_shedding => "a stage is still timing at the end"
   }
+}
+
+data Event { ms: Int, text: Text }
+
+// Events at the same time stay in the order in which they are added here, which is cause first.
+fn timeline(mill: Study, scenario: Scenario, outcome: Outcome) -> Text {
+  case = mill.cases[scenario.case]
+  watch = outcome.watch
+  var heading = "Timeline: {case.name}"
+  var events: List<Event> = [Event { ms: 0, text: "grid lost {grid_exchange(case)}" }]
+  if scenario.tripped is some(at) {
+    name = mill.generators[at].name
+    heading += ", {name} trips"
+    ms = relay.steps_for(mill.generator_trip_ms, mill.step_ms) * mill.step_ms
+    if ms < watch.latest.ms { events.push(Event { ms, text: "{name} trips" }) }
+  }
+
+  events += protection_events(mill, case, outcome)
+  for (word, reading) in [("lowest", watch.slowest), ("highest", watch.fastest)] {
+    // Leave out an extreme that is only where the run began, or the level that it crept up to.
+    hz = reading.hz.to_fixed(2)
+    if reading.ms > 0 and hz != watch.latest.hz.to_fixed(2) {
+      events.push(Event { ms: reading.ms, text: "{word} frequency, {hz} Hz" })
+    }
+  }
+
+  if watch.steam_lost_ms is some(ms) {
+    events.push(Event { ms, text: "steam pressure falls below {watch.limits.min_bar} bar" })
+  }
+
+  ending = if watch.collapse is none { "run ends" } else { "generators trip" }
+  state = "{watch.latest.hz.to_fixed(2)} Hz and {watch.latest.bar.to_fixed(1)} bar"
+  events.push(Event { ms: watch.latest.ms, text: "{ending} at {state}" })
+  events.sort_by(event => event.ms)
+  section(heading, events.map(event => [seconds(event.ms), event.text]), [:right])
+}
+
+fn grid_exchange(case: Case) -> Text {
+  made_mw = case.generation_mw.filter_map(mw => mw).sum()
+  import_mw = F64(case.load_mw.sum()) - made_mw
+  if import_mw.abs() < 0.0005 { return "with no power crossing the tie" }
+  direction = if import_mw > 0.0 { "importing" } else { "exporting" }
+  "while {direction} {import_mw.abs().to_fixed(3)} MW"
+}
+
+fn protection_events(mill: Study, case: Case, outcome: Outcome) -> List<Event> {
+  var events = List<Event>()
+  for event in outcome.protection.relay_events {
+    action = match event.action {
+      :picks_up => "picks up"
+      :resets => "resets"
+      :trips => "trips"
+    }
+
+    name = mill.stages[event.stage].name
+    events.push(Event { ms: event.step * mill.step_ms, text: "relay {name} {action}" })
+  }
+
+  for shed in outcome.protection.breakers.sheds {
+    load = "{mill.loads[shed.load].name}, {case.load_mw[shed.load]} MW"
+    name = mill.stages[shed.stage].name
+    events.push(Event { ms: shed.step * mill.step_ms, text: "relay {name} sheds {load}" })
+  }
+
+  events
 }
