@@ -23,6 +23,10 @@ pub data Outcome {
   failures: List<Failure>,
   shed_mw: Thousandths,
   disruption: Thousandths,
+
+  // How far the frequency was from nominal, on average. It has no part in the verdict, and only
+  // tells the search which of two failures came nearer to surviving.
+  strain: F64,
 }
 
 pub fn Outcome.survives(self) -> Bool { @failures.is_empty() }
@@ -42,11 +46,13 @@ pub fn simulate(mill: Study, scenario: Scenario, table: Table) -> Outcome {
   trip_step = relay.steps_for(mill.generator_trip_ms, mill.step_ms)
   var plant = Plant(mill, case), protection = Protection(mill.stages, table, mill.step_ms)
   var watch = Watch(mill.limits, Reading { ms: 0, hz: plant.hz(), bar: plant.bar })
+  var error_hz = 0.0
   for step in 0..last_step + 1 {
     invariant watch.readings.size == step and identical(watch.limits, mill.limits)
 
     if step > 0 { plant.step() }
     watch.record(Reading { ms: step * mill.step_ms, hz: plant.hz(), bar: plant.bar })
+    error_hz += (plant.hz() - mill.nominal_hz).abs()
 
     // Lost steam doesn't end the run, so that the report shows what the frequency did after it.
     if watch.collapse is not none { break }
@@ -62,7 +68,11 @@ pub fn simulate(mill: Study, scenario: Scenario, table: Table) -> Outcome {
   disruption: Thousandths =
     sheds.sum(shed => case.load_mw[shed.load] * mill.loads[shed.load].weight)
   failures = judge(watch, plant, protection)
-  Outcome { watch, protection, failures, shed_mw, disruption }
+
+  // For the steps after a collapse, the frequency counts as zero.
+  steps_left = last_step - watch.latest.ms / mill.step_ms
+  strain = (error_hz + F64(steps_left) * mill.nominal_hz) / F64(last_step + 1)
+  Outcome { watch, protection, failures, shed_mw, disruption, strain }
 }
 
 fn judge(watch: Watch, plant: Plant, protection: Protection) -> List<Failure> {

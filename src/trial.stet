@@ -1,0 +1,70 @@
+// Tests a table against every scenario, and chooses among the tables that were tested.
+import ./equipment { Thousandths }
+import ./run
+import ./scenario { Scenario }
+import ./shedding { Table }
+import ./study { Study }
+
+pub data Trial {
+  table: Table,
+  failed: Size,  // How many scenarios it fails.
+  disruption: Thousandths,
+  strain: F64,  // Over the scenarios that it fails.
+}
+
+pub fn of_table(mill: Study, scenarios: [Scenario], table: Table) -> Trial {
+  claim identical(result.table, table)
+  claim (result.failed == 0)
+    == every scenario in scenarios { run.simulate(mill, scenario, table).survives() }
+
+  var failed: Size = 0, disruption: Thousandths = 0, strain = 0.0
+  for at, scenario in scenarios {
+    invariant (failed == 0)
+      == every done in scenarios[..at] { run.simulate(mill, done, table).survives() }
+
+    outcome = run.simulate(mill, scenario, table)
+    disruption += outcome.disruption
+    if not outcome.survives() {
+      failed += 1
+      strain += outcome.strain
+    }
+  }
+
+  Trial { table, failed, disruption, strain }
+}
+
+// Survivors come first, by disruption and then by how few loads they list. Among tables that fail,
+// the disruption says nothing about which is nearer to surviving, so they go by strain.
+pub fn Trial.is_better_than(self, other: Trial) -> Bool {
+  if @failed != other.failed { return @failed < other.failed }
+  if @failed > 0 and @strain != other.strain { return @strain < other.strain }
+  if @disruption != other.disruption { return @disruption < other.disruption }
+  @table.load_count() < other.table.load_count()
+}
+
+// The position of the best trial. A tie goes to the earliest.
+pub fn best_of(trials: [Trial]) -> Size {
+  require not trials.is_empty()
+  claim result < trials.size
+
+  // If any table survives then this one does, and no survivor is less disruptive.
+  claim every trial in trials {
+    if trial.failed == 0 {
+      trials[result].failed == 0 and trials[result].disruption <= trial.disruption
+    }
+  }
+
+  var best: Size = 0
+  for at, trial in trials {
+    invariant best < trials.size
+    invariant every seen in trials[..at] {
+      if seen.failed == 0 {
+        trials[best].failed == 0 and trials[best].disruption <= seen.disruption
+      }
+    }
+
+    if trial.is_better_than(trials[best]) { best = at }
+  }
+
+  best
+}
