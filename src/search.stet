@@ -1,0 +1,140 @@
+// Proposes tables to test. It starts from a few plain ones, and keeps trying small changes to the
+// best table that it hasn't yet changed. Any table can be reached in that way, so with a large
+// enough budget it tests them all.
+import parallel
+import ./scenario
+import ./shedding { Table }
+import ./study { Study }
+import ./trial { Trial }
+
+pub type Budget = Int where it >= 1, "must be at least 1"
+
+pub data Findings {
+  trials: List<Trial>,  // The study's own tables come first, in their order.
+  best: Size,
+  tested: Size,  // How many different tables were tested.
+  is_exhaustive: Bool,
+}
+
+// There are many more swaps than moves, so a table's swaps wait until its moves have been tried.
+type Change = moves | swaps
+
+data Lead { trial: Size, change: Change }
+
+type Search {
+  budget: Budget,
+  seen: Set<List<Size?>> = Set(),
+  untested: List<Table> = [],
+  is_cut_short: Bool = false,
+}
+
+// The study's own tables are all tested, even if there are more of them than the budget.
+pub fn explore(mill: Study, budget: Budget) -> Findings {
+  claim result.best < result.trials.size
+  claim every tested in result.trials {
+    if tested.failed == 0 {
+      result.trials[result.best].failed == 0
+        and result.trials[result.best].disruption <= tested.disruption
+    }
+  }
+
+  scenarios = scenario.all_of(mill.cases).filter(each => not each.is_blackout(mill.cases))
+  var search = Search { budget, untested: mill.tables.map(named => named.table) }
+  for named in mill.tables { _ = search.seen.add(named.table.stage_of) }
+  search.propose_starts(mill)
+
+  var trials = List<Trial>(), leads = Heap<Lead>()
+  loop {
+    tables = replace(edit search.untested, [])
+    for tested in take parallel.map(tables, table => trial.of_table(mill, scenarios, table)) {
+      trials.push(tested)
+      leads.push(Lead { trial: trials.size - 1, change: :moves }, (a, b) => is_ahead(trials, a, b))
+    }
+
+    if search.is_cut_short { break }
+    lead = leads.pop((a, b) => is_ahead(trials, a, b)) else break
+    match lead.change {
+      :moves => {
+        search.propose_moves(trials[lead.trial].table, mill.stages.size)
+        leads.push(Lead { ..lead, change: :swaps }, (a, b) => is_ahead(trials, a, b))
+      }
+      :swaps => search.propose_swaps(trials[lead.trial].table)
+    }
+  }
+
+  best = trial.best_of(trials)
+  Findings { trials, best, tested: search.seen.size, is_exhaustive: not search.is_cut_short }
+}
+
+fn is_ahead(trials: [Trial], a: Lead, b: Lead) -> Bool {
+  if trials[a.trial].is_better_than(trials[b.trial]) { return true }
+  a.trial < b.trial and not trials[b.trial].is_better_than(trials[a.trial])
+}
+
+fn Search.propose(edit self, table: Table) {
+  if @seen.has(table.stage_of) { return }
+  if @seen.size >= @budget {
+    @is_cut_short = true
+    return
+  }
+
+  _ = @seen.add(table.stage_of)
+  @untested.push(table)
+}
+
+// The tables that an engineer would try first: nothing, and then more and more of the loads with
+// the lowest weights, either spread over the stages or all on the one that acts first.
+fn Search.propose_starts(edit self, mill: Study) {
+  @propose(Table.empty(mill.loads))
+  if mill.stages.is_empty() { return }
+
+  stages = positions(mill.stages.size)
+    .sorted_by(at => (-mill.stages[at].below_hz, mill.stages[at].delay_ms))
+  loads = sheddable(Table.empty(mill.loads)).sorted_by(at => mill.loads[at].weight)
+  for count in 1..=loads.size {
+    for stage_count in [stages.size, 1] {
+      var table = Table.empty(mill.loads)
+      for rank, load in loads[..count] {
+        place(edit table, load, stages[rank * stage_count / count])
+      }
+
+      @propose(table)
+    }
+  }
+}
+
+// Puts one load on another stage, or takes it out.
+fn Search.propose_moves(edit self, table: Table, stage_count: Size) {
+  for load in sheddable(table) {
+    for stage in 0..=stage_count {
+      if @is_cut_short { return }
+      var moved = table
+      place(edit moved, load, if stage < stage_count { stage } else { none })
+      @propose(moved)
+    }
+  }
+}
+
+// Has two loads change places.
+fn Search.propose_swaps(edit self, table: Table) {
+  loads = sheddable(table)
+  for at, one in loads {
+    for other in loads[..at] {
+      if @is_cut_short { return }
+      var swapped = table
+      place(edit swapped, one, table.stage_of[other])
+      place(edit swapped, other, table.stage_of[one])
+      @propose(swapped)
+    }
+  }
+}
+
+fn positions(count: Size) -> List<Size> { List.filled_by(count, at => at) }
+
+fn sheddable(table: Table) -> List<Size> {
+  positions(table.stage_of.size).filter(load => not table.is_essential[load])
+}
+
+fn place(edit table: Table, load: Size, stage: Size?) {
+  table.assign(load, stage) catch _ { panic("the search only moves loads that aren't essential") }
+}

@@ -1,0 +1,64 @@
+import ./run
+import ./samples { varied }
+import ./scenario { Scenario }
+
+// The least disruption of any survivor, found by plain loops over the small mill's 27 tables.
+fn least_disruption(mill: Study) -> Int? {
+  var least: Int? = none
+  choices: List<Size?> = [none, 0, 1]
+  for code in 0..27 {
+    var table = Table.empty(mill.loads), total = 0, survives = true
+    table.assign(1, choices[code % 3])
+    table.assign(2, choices[code / 3 % 3])
+    table.assign(3, choices[code / 9])
+    for tripped in choices {
+      outcome = run.simulate(mill, Scenario { case: 0, tripped }, table)
+      survives = survives and outcome.survives()
+      for shed in outcome.protection.breakers.sheds {
+        total += mill.loads[shed.load].mw.units * mill.loads[shed.load].weight
+      }
+    }
+
+    if survives { least = min(least else total, total) }
+  }
+
+  least
+}
+
+type Dispatch = Int where 0 <= it <= 8
+type SmallLoad = Int where 0 <= it <= 5
+type SmallWeight = Int where 1 <= it <= 9
+
+test "with budget enough, it finds what trying every table finds" (
+  a: Dispatch,
+  b: Dispatch,
+  irrigation_mw: SmallLoad,
+  mill_weight: SmallWeight,
+) {
+  set_time_limit(120s)
+  mill = varied([
+    (`"A": 6, "B": 4`, "\"A\": {a}, \"B\": {b}"),
+    (`"mw": 2`, "\"mw\": {irrigation_mw}"),
+    (`"weight": 5`, "\"weight\": {mill_weight}"),
+    ("20000", `8000, "step_ms": 20`),
+  ])
+  findings = explore(mill, 27)
+  best = findings.trials[findings.best]
+  expect findings.is_exhaustive and findings.tested == 27 and findings.trials.size == 27
+  expect findings.trials.all(tested => tested.table.stage_of[0] is none)
+  expect least_disruption(mill) == if best.failed == 0 { best.disruption.units } else { none }
+}
+
+test "the budget is kept, and the engineer's table is tested first" {
+  mill = varied([])
+  budget: Budget = each(1, 2, 10, 26)
+  findings = explore(mill, budget)
+  expect findings.trials.size == budget and not findings.is_exhaustive
+  expect findings.trials[0].table.stage_of == mill.tables[0].table.stage_of
+}
+
+test "if every load is essential, the only table is the empty one" {
+  no_shedding = (`{"first": ["mill"], "second": ["shredder", "irrigation"]}`, `{}`)
+  findings = explore(varied([no_shedding, ("false", "true")]), 100)
+  expect findings.is_exhaustive and findings.tested == 1 and findings.trials[0].failed == 2
+}
