@@ -3,15 +3,19 @@ import cli
 import io
 import system
 import ./report { Report }
+import ./search
 import ./study { Study }
 
 // Simulates a sugar mill that loses the grid, and finds which loads its relays must shed.
 data Options {
-  file: cli.File,  // the study, in JSON
-  table: Text,     // test this table of the study
+  file: cli.File,                    // the study, in JSON
+  table: Text?,                      // test only this table of the study, and don't search
+  max_tables: search.Budget = 5000,  // stop the search after this many tables
 }
 
-Options is cli.Cli { file as "STUDY", table as "--table NAME" }
+Options is cli.Cli {
+  file as "STUDY", table as "--table NAME", max_tables as "--max-tables N"
+}
 
 fn named_table_report(mill: Study, name: Str) -> Report {
   named = mill.tables.first_where(named => named.name == name)
@@ -21,7 +25,11 @@ fn named_table_report(mill: Study, name: Str) -> Report {
 
 fn run(options: Options) -> u8 {
   mill = study.parse(io.read_text(options.file.path()))
-  found = named_table_report(mill, options.table)
+  found = match options.table {
+    some(name) => named_table_report(mill, name)
+    none => report.of_findings(mill, search.explore(mill, options.max_tables))
+  }
+
   io.with_stdout(add => add(found.text))
   if found.survives { 0 } else { 1 }
 }

@@ -15,9 +15,8 @@ fn refused(message: Str) -> CommandResult {
 
 test "a study that can't be read or is wrong exits with 2" with scenarios {
   with_mill([(`"B": 4`, `"C": 4`)], () => {
-    expect run_command("x --table installed") == refused(`"x": no such file or folder`)
-    expect run_command("mill.json --table installed")
-      == refused(`case "crush": no generator is named "C"`)
+    expect run_command("x") == refused(`"x": no such file or folder`)
+    expect run_command("mill.json") == refused(`case "crush": no generator is named "C"`)
   })
 }
 
@@ -52,5 +51,38 @@ test "a timeline stops at a collapse, and leaves out a trip that never came" wit
     ran = run_command("mill.json --table installed")
     expect ran.exit_code == 1 and ran.stdout.count(" s  generators trip at 55.") == 3
     expect not ran.stdout.contains("9.000 s")
+  })
+}
+
+test "the search reports the least disruptive table beside the engineer's" with scenarios {
+  with_mill([], () => {
+    ran = run_command("mill.json")
+    expect ran.exit_code == 0
+    expect ran.stdout.lines()[..9] == [
+      "Tested 27 tables, and there are no others.",
+      `Your table "installed" survives 3 of 3 scenarios, with a disruption of 38.000.`,
+      "",
+      "The least disruptive tested table that survives",
+      "  Stage      Below   Delay  Breaker  Sheds",
+      "  first   59.00 Hz  100 ms    50 ms  shredder",
+      "  second  58.00 Hz  150 ms    50 ms  irrigation",
+      "",
+      "This table survives 3 of 3 scenarios, with a disruption of 14.000.",
+    ]
+  })
+}
+
+test "a search that was cut short says so" with scenarios {
+  with_mill([], () => {
+    expect run_command("mill.json --max-tables 3").stdout.starts_with("Tested 3 tables. There are")
+    expect run_command("mill.json --max-tables 0").exit_code == 2
+  })
+}
+
+test "if only an essential load could save the mill, no table is recommended" with scenarios {
+  with_mill([(`"mw": 4`, `"mw": 9`)], () => {
+    ran = run_command("mill.json")
+    expect ran.exit_code == 1 and ran.stdout.contains("NO TESTED TABLE SURVIVES")
+    expect not ran.stdout.contains("least disruptive") and not ran.stdout.contains("pumps")
   })
 }

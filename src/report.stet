@@ -5,6 +5,7 @@ import ./equipment { Thousandths }
 import ./relay
 import ./run { Failure, Outcome }
 import ./scenario { Scenario }
+import ./search { Findings }
 import ./shedding { Table }
 import ./study { Case, Study }
 
@@ -12,6 +13,31 @@ import ./study { Case, Study }
 data Entry { scenario: Scenario, outcome: Outcome? }
 
 pub data Report { text: Text, survives: Bool }
+
+pub fn of_findings(mill: Study, findings: Findings) -> Report {
+  best = findings.trials[findings.best]
+  tables = findings.tested.with_noun("table", "tables")
+  var summary = if findings.is_exhaustive {
+    "Tested {tables}, and there are no others.\n"
+  } else {
+    "Tested {tables}. There are others, which a larger --max-tables would try.\n"
+  }
+
+  for at, named in mill.tables {
+    trial = findings.trials[at]
+    name = printf.replace_control_chars(named.name)
+    summary += "Your table \"{name}\" {verdict(trial.failed, findings.scenario_count, trial.disruption)}.\n"
+  }
+
+  heading = if best.failed == 0 {
+    "The least disruptive tested table that survives"
+  } else {
+    "NO TESTED TABLE SURVIVES. This one came nearest"
+  }
+
+  details = of_table(mill, heading, best.table)
+  Report { text: "{summary}\n{details.text}", survives: details.survives }
+}
 
 // Runs every scenario under the table, and describes what happened.
 pub fn of_table(mill: Study, heading: Str, table: Table) -> Report {
@@ -25,7 +51,7 @@ pub fn of_table(mill: Study, heading: Str, table: Table) -> Report {
   disruption = outcomes.sum(outcome => outcome.disruption)
   sections: List<Text> = [
     section(heading, stage_rows(mill, table), [:left, :right, :right, :right]),
-    "This table {verdict(failed, outcomes.size)}, with a disruption of {disruption}.\n"
+    "This table {verdict(failed, outcomes.size, disruption)}.\n"
       + blackout_warning(entries.size - outcomes.size),
     extremes(mill, entries),
   ]
@@ -39,9 +65,10 @@ fn section(heading: Str, rows: [List<Text>], alignments: [Align]) -> Text {
   text
 }
 
-fn verdict(failed: Int, total: Int) -> Text {
+fn verdict(failed: Int, total: Int, disruption: Thousandths) -> Text {
+  count = if failed == 0 { "survives {total}" } else { "FAILS {failed}" }
   scenarios = total.with_noun("scenario", "scenarios")
-  if failed == 0 { "survives {total} of {scenarios}" } else { "FAILS {failed} of {scenarios}" }
+  "{count} of {scenarios}, with a disruption of {disruption}"
 }
 
 fn blackout_warning(count: Int) -> Text {

@@ -14,6 +14,7 @@ pub data Findings {
   best: Size,
   tested: Size,  // How many different tables were tested.
   is_exhaustive: Bool,
+  scenario_count: Size,
 }
 
 // There are many more swaps than moves, so a table's swaps wait until its moves have been tried.
@@ -63,7 +64,13 @@ pub fn explore(mill: Study, budget: Budget) -> Findings {
   }
 
   best = trial.best_of(trials)
-  Findings { trials, best, tested: search.seen.size, is_exhaustive: not search.is_cut_short }
+  Findings {
+    trials,
+    best,
+    tested: search.seen.size,
+    is_exhaustive: not search.is_cut_short,
+    scenario_count: scenarios.size,
+  }
 }
 
 fn is_ahead(trials: [Trial], a: Lead, b: Lead) -> Bool {
