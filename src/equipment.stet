@@ -1,5 +1,5 @@
 // The mill's equipment and settings, as the engineer enters them. The ranges are far wider than
-// any mill needs. They keep every divisor above zero, and every sum finite.
+// any mill needs. They keep every divisor above zero, and every float finite.
 import json { Json }
 
 pub type Name = Text where not it.is_blank(), "can't be blank"
@@ -47,6 +47,11 @@ pub data Boiler is Json {
   firing_lag_s: Positive,
   max_t_per_h: Positive,
 } where setpoint_bar < relief_bar, "relief_bar must be above setpoint_bar"
+
+// The shorter of the firing's lag and the time that the storage lasts at this flow.
+pub fn Boiler.fastest_response_s(self, t_per_h: F64) -> F64 {
+  min(@firing_lag_s, @storage_kg_per_bar * @setpoint_bar / (t_per_h / 3.6))
+}
 
 pub data Load is Json {
   name: Name,

@@ -70,6 +70,8 @@ pub fn parse(text: Str) -> Study {
   check_limits(file)
   check_times(file)
   check(not file.cases.is_empty(), "cases: there has to be at least one")
+  cases = file.cases.map(entry => resolve_case(file, entry))
+  check_total_disruption(file.loads, cases)
 
   Study {
     nominal_hz: file.nominal_hz,
@@ -81,7 +83,7 @@ pub fn parse(text: Str) -> Study {
     generators: file.generators,
     loads: file.loads,
     stages: file.stages,
-    cases: file.cases.map(entry => resolve_case(file, entry)),
+    cases,
     tables: file.tables.map(entry => resolve_table(file, entry)),
   }
 }
@@ -127,15 +129,31 @@ fn check_times(file: StudyFile) {
     "duration_ms must be more than generator_trip_ms plus settled_for_ms",
   )
 
-  // A longer step would print numbers that come from the method and not from the mill.
   for generator in file.generators {
-    response_ms = generator.fastest_response_s() * 1000.0
-    check(
-      4.0 * F64(file.step_ms) <= response_ms + equipment.rounding,
-      "generator \"{generator.name}\" responds in {response_ms.to_fixed(1)} ms, "
-        + "and step_ms must be at most a quarter of that",
-    )
+    check_step(file, "generator \"{generator.name}\"", generator.fastest_response_s())
   }
+}
+
+// A longer step would print numbers that come from the method and not from the mill.
+fn check_step(file: StudyFile, part: Str, response_s: F64) {
+  response_ms = response_s * 1000.0
+  check(
+    4.0 * F64(file.step_ms) <= response_ms + equipment.rounding,
+    "{part} responds in {response_ms.to_fixed(1)} ms, and step_ms must be at most a quarter of that",
+  )
+}
+
+// Disruptions are added up exactly, so the largest possible total has to fit.
+fn check_total_disruption(loads: [Load], cases: [Case]) {
+  var total = 0.0
+  for case in cases {
+    scenarios = F64(case.generation_mw.size + 1)
+    for at, load in loads {
+      total += F64(case.load_mw[at]) * F64(load.weight) * scenarios
+    }
+  }
+
+  check(total <= 9e15, "loads: the weights are too large to add up")
 }
 
 fn resolve_case(file: StudyFile, entry: CaseEntry) -> Case {
@@ -161,6 +179,8 @@ fn resolve_case(file: StudyFile, entry: CaseEntry) -> Case {
     "{place}: needs {steam_t_per_h.to_fixed(1)} t/h of steam before it loses the grid, "
       + "and the boiler makes at most {boiler_max_t_per_h}",
   )
+
+  check_step(file, "{place}: the boiler", file.boiler.fastest_response_s(boiler_max_t_per_h))
 
   Case {
     name: entry.name,

@@ -60,6 +60,19 @@ test "limits and times have to make sense together" {
   expect refusal("20000", `20000, "step_ms": 50`) == "accepted"
   expect refusal("20000", `20000, "step_ms": 51`)
     == `generator "A" responds in 200.0 ms, and step_ms must be at most a quarter of that`
+  expect refusal(`"firing_lag_s": 20`, `"firing_lag_s": 0.01`)
+    == `case "crush": the boiler responds in 10.0 ms, and step_ms must be at most a quarter of that`
+  expect refusal(`bar": 1000`, `bar": 0.01`)
+    == `case "crush": the boiler responds in 10.8 ms, and step_ms must be at most a quarter of that`
+}
+
+test "weights whose total could overflow are refused" {
+  huge = List.filled_by(4000, at => {
+    "\{\"name\": \"{at}\", \"mw\": 1000000, \"weight\": 1000000, \"essential\": false},"
+  })
+
+  expect refusal(`"loads": [`, `"loads": [` + huge.join(""))
+    == "loads: the weights are too large to add up"
 }
 
 test "a table gives each load one stage at most, and an essential load none" {

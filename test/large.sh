@@ -1,0 +1,35 @@
+#!/bin/sh
+# Searches a mill that is larger than any real one: 100 loads, 8 generators, 6 stages and 12 cases.
+set -eu
+
+# Prints a format for each number from 1 to $1, with commas between.
+repeat() {
+  for n in $(seq "$1"); do
+    [ "$n" = 1 ] || printf ', '
+    printf "$2" "$n"
+  done
+}
+
+generator='{"name": "G%d", "rated_mva": 25, "inertia_s": 3.5, "max_mw": 20, "droop_percent": 4,
+  "governor_lag_s": 0.2, "turbine_lag_s": 0.3, "steam_t_per_mwh": 5.6}'
+load='{"name": "L%d", "mw": 1.5, "essential": false, "inertia_s": 1}'
+stage='{"name": "S%d", "below_hz": 59, "delay_ms": 100, "breaker_ms": 60}'
+case="{\"name\": \"C%d\", \"process_steam_t_per_h\": 40,
+  \"generation_mw\": {$(repeat 8 '"G%d": 19')}}"
+
+cat > large.json <<END
+{
+  "limits": {"min_hz": 56.5, "max_hz": 63, "settled_min_hz": 58.5, "settled_max_hz": 61.5,
+    "min_bar": 58},
+  "boiler": {"setpoint_bar": 67, "relief_bar": 71, "storage_kg_per_bar": 600, "firing_lag_s": 60,
+    "max_t_per_h": 1000},
+  "generators": [$(repeat 8 "$generator")],
+  "loads": [$(repeat 100 "$load")],
+  "stages": [$(repeat 6 "$stage")],
+  "cases": [$(repeat 12 "$case")]
+}
+END
+
+"$PROGRAM" large.json --max-tables 300 > out
+grep -F 'This table survives 108 of 108 scenarios' out
+[ "$(grep -c '^Timeline' out)" = 108 ]
