@@ -16,3 +16,20 @@
 5. The table that I'm given survives every scenario, and no tested table that survives is less
    disruptive. If none survives, I'm told so.
 6. Every operating case is tried alone, and with the trip of each generator that runs in it.
+
+## Other rules
+- The search chooses which loads go on which stage. It never changes a stage's settings.
+- Between survivors of equal disruption, the table with fewer loads wins, and then the one that was
+  tested first. The engineer's own tables are tested first, even beyond `--max-tables`.
+- If no table survives, the one shown fails the fewest scenarios, and among those keeps the
+  frequency nearest to nominal in the ones that it fails.
+- Relays read the frequency once a step. Delays, breaker times, the trip time and the duration are
+  rounded up to whole steps.
+- A reading exactly at a relay's setting isn't below it, and one exactly at a limit is within it.
+- A relay resets at once when the frequency recovers. Once it has tripped, its breakers open anyway.
+- A stage with no loads is out of service, and isn't in the timeline.
+- A run ends when the generators trip on frequency, but goes on after steam pressure is lost.
+- A generator that a case lists at 0 MW is running. A load at 0 MW is stopped, and adds no inertia.
+- A study is refused if it has an unknown or repeated field or name, a table with an essential or
+  repeated load, a case that the generators or the boiler couldn't hold before the grid is lost, or a
+  step longer than a quarter of the quickest response of a generator or the boiler.

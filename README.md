@@ -2,3 +2,86 @@
 
 Simulates frequency and steam pressure in the seconds after a mill loses the grid, and finds which
 loads its relays must shed to keep the generators running.
+
+Each operating case is run with the loss of the grid alone, and again with the trip of each running
+generator. The command searches for one shedding table that survives all those scenarios, and prints
+the least disruptive one that it tested, the frequency extremes and a relay timeline for each.
+
+    stet build                                      # writes tmp/main
+    tmp/main examples/mill.json                     # searches up to 5,000 tables, in a few seconds
+    tmp/main examples/mill.json --max-tables 20000  # enough to test all of this mill's
+    tmp/main examples/mill.json --table installed   # tests only your own table
+
+The first search begins:
+
+    Tested 5,000 tables. There are others, which a larger --max-tables would try.
+    Your table "installed" survives 6 of 6 scenarios, with a disruption of 142.800.
+
+    The least disruptive tested table that survives
+      Stage     Below   Delay  Breaker  Sheds
+      81-1   59.00 Hz  100 ms    60 ms  irrigation
+      81-2   58.30 Hz  100 ms    60 ms  distillery
+      81-3   57.60 Hz  100 ms    60 ms  shredder
+
+    This table survives 6 of 6 scenarios, with a disruption of 68.600.
+
+*Disruption* is the megawatts shed, each times its load's weight, added up over the scenarios. The
+exit code is 0 if the printed table survives, 1 if it doesn't, and 2 for a mistake in the input.
+
+## The study file
+Start from a copy of [examples/mill.json](examples/mill.json), whose numbers are made up. A field is
+required unless a default is shown in brackets. Each item of a list also has a `name`.
+
+| Where | Fields |
+|-|-|
+| top level | `nominal_hz` (60), `duration_ms` (30000), `step_ms` (5), and `generator_trip_ms` (0), the time from losing the grid to losing the generator |
+| `limits` | `min_hz` and `max_hz`, where the generators trip; `settled_min_hz`, `settled_max_hz` and `settled_for_ms` (2000), the band to end in; `min_bar` |
+| `boiler` | `setpoint_bar`, `relief_bar`, `storage_kg_per_bar`, `firing_lag_s`, `max_t_per_h` |
+| `generators` | `rated_mva`, `inertia_s` (H, on that rating), `max_mw`, `droop_percent` (on `max_mw`), `governor_lag_s`, `turbine_lag_s`, `steam_t_per_mwh` |
+| `loads` | `mw`, `essential`, `weight` (1), `inertia_s` (0; the motors' H, on `mw`), and `speed_exponent` (1): 0 for constant power, 1 for constant torque, up to 3 for fans and pumps |
+| `stages` | `below_hz`, `delay_ms`, `breaker_ms` |
+| `cases` | `generation_mw` for each running generator, `process_steam_t_per_h`, `load_mw` for any load that differs from its `mw`, `boiler_max_t_per_h` (the boiler's) |
+| `tables` (none) | your own tables: `shed` lists the loads of each stage |
+
+## What survives
+A scenario fails if the pressure ever falls below `min_bar`, if the frequency ever leaves `min_hz` to
+`max_hz`, or if it isn't in the settled band for the last `settled_for_ms`. It also fails if it ends
+while heading for trouble: the boiler can't catch up before `min_bar`, the generators can't balance
+the load inside the band, or a stage is still timing. Those estimates are cautious, and a longer
+`duration_ms` may clear one.
+
+The trip of a case's only generator is shown as a blackout, and isn't held against any table.
+
+## The model
+All rotors turn together at speed ω, as a fraction of nominal. E is the sum of H times rating for the
+connected generators and motors, and p is the pressure as a fraction of the setpoint.
+
+- **Rotors:** 2 E ω dω/dt = shaft power − Σ load × ω^exponent.
+- **Governors:** each valve follows its droop line through one lag, from shut to wide open. Shaft
+  power follows valve × p through a second lag. Nothing resets the frequency to nominal.
+- **Steam:** storage × d(bar)/dt = steam made − steam drawn. The turbines and the process draw in
+  proportion to p. The firing follows the draw and corrects the pressure, through its lag and up to
+  its maximum. Safety valves hold the pressure at `relief_bar`.
+
+It leaves out voltage, motor stalling, drum level and the exhaust steam header, and shedding a load
+doesn't change the process steam. Use it to screen tables, ahead of a full protection study.
+
+## What is proved, and what is tested
+Proved, for every input:
+- A relay trips exactly when every reading over its whole delay has been below its setting. The
+  delay is never rounded down.
+- No load is shed twice in a run, or by any stage but its own.
+- A table never lists, and a run never sheds, a load that was essential when the table was made.
+- A run that survives has a reading for every step to its end, and none is below `min_bar` or outside
+  `min_hz` to `max_hz`.
+- The list of scenarios has every case alone, and with the trip of each of its running generators.
+- A table is scored as surviving exactly when it survives each scenario that it's given. If any
+  tested table is scored so, the chosen one is too, and none of them has a lower disruption score.
+
+Only tested:
+- The physics, against results worked out by hand, and to 0.01 Hz and 0.01 bar against a separate
+  Runge-Kutta model of a small mill. It hasn't been compared with records from a real one.
+- Reading the file, passing its settings and essential marks to the relays and tables, taking the
+  readings, setting blackouts aside, adding up disruption, and printing the report.
+- Breaker times, settling, and the checks for trouble after the end of a run.
+- That a search with enough budget tests every table. One that is cut short may miss a better table.
