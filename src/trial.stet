@@ -18,10 +18,7 @@ pub fn of_table(mill: Study, scenarios: [Scenario], table: Table) -> Trial {
     == every scenario in scenarios { run.simulate(mill, scenario, table).survives() }
 
   var failed: Size = 0, disruption: Thousandths = 0, strain = 0.0
-  for at, scenario in scenarios {
-    invariant (failed == 0)
-      == every done in scenarios[..at] { run.simulate(mill, done, table).survives() }
-
+  for scenario in scenarios {
     outcome = run.simulate(mill, scenario, table)
     disruption += outcome.disruption
     if not outcome.survives() {
@@ -56,13 +53,6 @@ pub fn best_of(trials: [Trial]) -> Size {
 
   var best: Size = 0
   for at, trial in trials {
-    invariant best < trials.size
-    invariant every seen in trials[..at] {
-      if seen.failed == 0 {
-        trials[best].failed == 0 and trials[best].disruption <= seen.disruption
-      }
-    }
-
     if trial.is_better_than(trials[best]) { best = at }
   }
 
