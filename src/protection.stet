@@ -23,9 +23,40 @@ pub type Breakers { pub readonly table: Table, pub readonly sheds: List<Shed> = 
 
 // Opens those of the stage's breakers that are still closed.
 fn Breakers.open(edit self, step: Int, stage: Size) {
+  claim identical(@table, old @table) and (old @sheds).is_prefix_of(@sheds)
+  claim every at in old @sheds.size..@sheds.size {
+    @sheds[at].step == step and @sheds[at].stage == stage
+  }
+
   for load in @table.loads_of(stage) {
     if not @sheds.any(shed => shed.load == load) { @sheds.push(Shed { step, stage, load }) }
   }
+}
+
+// Whether the frequency, read once a step, had been below the stage's setting for its whole delay
+// at this step.
+pub spec fn may_trip(stage: Stage, step_ms: Int, readings: [F64], step: Int) -> Bool {
+  step_ms > 0
+    and stage.delay_ms.ceil_div(step_ms) <= step < readings.size
+    and every at in step - stage.delay_ms.ceil_div(step_ms)..step + 1 {
+      readings[at] < stage.below_hz
+    }
+}
+
+// Whether the stage could trip one breaker time before this step.
+pub spec fn may_shed(stage: Stage, step_ms: Int, readings: [F64], step: Int) -> Bool {
+  step_ms > 0
+    and step < readings.size
+    and may_trip(stage, step_ms, readings, step - stage.breaker_ms.ceil_div(step_ms))
+}
+
+pub spec fn Shed.is_justified(self, stages: [Stage], step_ms: Int, readings: [F64]) -> Bool {
+  @stage < stages.size and may_shed(stages[@stage], step_ms, readings, @step)
+}
+
+pub spec fn RelayEvent.is_justified(self, stages: [Stage], step_ms: Int, readings: [F64]) -> Bool {
+  @stage < stages.size
+    and if @action is :trips { may_trip(stages[@stage], step_ms, readings, @step) }
 }
 
 // The relay of a stage that has loads. `opens_at` is set while its breakers are opening.
@@ -33,13 +64,41 @@ type Channel { stage: Size, relay: Relay, breaker_steps: Size, opens_at: Int? = 
   // Breakers move only for a relay that has tripped.
   claim if @opens_at is not none { @relay.has_tripped }
 
+// Whether it has its own stage's settings, and has been given these readings.
+spec fn Channel.follows(self, stages: [Stage], step_ms: Int, readings: [F64]) -> Bool {
+  step_ms > 0
+    and @stage < stages.size
+    and identical(@relay.below_hz, stages[@stage].below_hz)
+    and @relay.delay_steps == stages[@stage].delay_ms.ceil_div(step_ms)
+    and @breaker_steps == stages[@stage].breaker_ms.ceil_div(step_ms)
+    and (@relay.has_tripped or identical(@relay.readings, readings))
+    and if @opens_at is some(due) {
+      may_trip(stages[@stage], step_ms, readings, due - @breaker_steps) and due >= readings.size
+    }
+}
+
 pub type Protection {
   channels: List<Channel>,
   pub readonly breakers: Breakers,
   pub readonly relay_events: List<RelayEvent> = [],
+
+  // The settings that it was made with, and the frequency that it was given at each step.
+  pub readonly stages: ProofOnly<List<Stage>>,
+  pub readonly step_ms: ProofOnly<Size>,
+  pub readonly readings: ProofOnly<List<F64>> = proof_only([]),
 }
+  claim every channel in @channels { channel.follows(@stages, @step_ms, @readings) }
+
+  // A load goes only when its stage's setting, delay and breaker time have been met.
+  claim every shed in @breakers.sheds { shed.is_justified(@stages, @step_ms, @readings) }
+
+  // A relay trips only when its stage's setting and delay have been met.
+  claim every event in @relay_events { event.is_justified(@stages, @step_ms, @readings) }
 
 pub fn Protection.new(stages: [Stage], table: Table, step_ms: Size) -> Protection {
+  claim identical(result.stages, stages) and result.step_ms == step_ms
+  claim identical(result.breakers.table, table) and result.readings.is_empty()
+
   var channels = List<Channel>()
   for at, stage in stages {
     if not table.stage_of.has(at) { continue }
@@ -50,12 +109,33 @@ pub fn Protection.new(stages: [Stage], table: Table, step_ms: Size) -> Protectio
     })
   }
 
-  Protection { channels, breakers: Breakers { table } }
+  Protection {
+    channels,
+    breakers: Breakers { table },
+    stages: proof_only(stages),
+    step_ms: proof_only(step_ms),
+  }
 }
 
 // Gives each relay this step's reading, and opens the breakers that are due.
 pub fn Protection.read(edit self, step: Int, hz: F64) {
-  for edit channel in @channels {
+  proved require step == @readings.size
+  claim identical(@readings, old @readings + [hz])
+  claim identical(@stages, old @stages) and @step_ms == old @step_ms
+  claim identical(@breakers.table, old @breakers.table)
+
+  @readings = proof_only(@readings + [hz])
+  for at, edit channel in @channels {
+    invariant every done in 0..at { @channels[done].follows(@stages, @step_ms, @readings) }
+    invariant every left in at..@channels.size {
+      @channels[left].follows(@stages, @step_ms, old @readings)
+    }
+
+    invariant identical(@breakers.table, old @breakers.table)
+    invariant every shed in @breakers.sheds { shed.is_justified(@stages, @step_ms, @readings) }
+
+    invariant every event in @relay_events { event.is_justified(@stages, @step_ms, @readings) }
+
     if channel.relay.read(hz) is some(action) {
       @relay_events.push(RelayEvent { step, stage: channel.stage, action })
       if action is :trips { channel.opens_at = step + channel.breaker_steps }

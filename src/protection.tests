@@ -16,6 +16,16 @@ test "a stage's loads go when its delay and its breaker time have passed" {
   expect open.breakers.sheds == [Shed { step: 3, stage: 0, load: 1 }] and not open.is_busy()
 }
 
+test "each stage has its own breaker time, which is rounded up and may be nothing" {
+  mill = varied([
+    (`100, "breaker_ms": 50`, `100, "breaker_ms": 101`),
+    (`150, "breaker_ms": 50`, `150, "breaker_ms": 0`),
+  ])
+  var protection = Protection(mill.stages, mill.tables[0].table, 50)
+  for step in 0..9 { protection.read(step, 57.0) }
+  expect protection.breakers.sheds.map(shed => (shed.step, shed.load)) == [(3, 2), (3, 3), (5, 1)]
+}
+
 test "a recovery doesn't call back a trip" {
   expect after([58.5, 58.5, 58.5, 60.0]).breakers.sheds == [Shed { step: 3, stage: 0, load: 1 }]
 }

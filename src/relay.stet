@@ -36,6 +36,7 @@ pub fn steps_for(ms: Size, step_ms: Size) -> Size {
 pub fn Relay.new(below_hz: F64, delay_ms: Size, step_ms: Size) -> Relay {
   require step_ms > 0
   claim result.delay_steps * step_ms >= delay_ms and identical(result.below_hz, below_hz)
+  claim result.delay_steps == delay_ms.ceil_div(step_ms)
   claim result.readings.is_empty() and not result.has_tripped
 
   Relay { below_hz, delay_steps: steps_for(delay_ms, step_ms) }

@@ -41,6 +41,22 @@ pub fn simulate(mill: Study, scenario: Scenario, table: Table) -> Outcome {
       }
   }
 
+  // The readings are one step apart.
+  claim every step, reading in result.watch.readings { reading.ms == step * mill.step_ms }
+
+  // A load goes only by its own stage in this table, and only when the run's frequency has met that
+  // stage's setting and delay, and the breaker time has passed.
+  claim every shed in result.protection.breakers.sheds {
+    shed.load < table.stage_of.size
+      and table.stage_of[shed.load] == shed.stage
+      and shed.is_justified(mill.stages, mill.step_ms, result.watch.frequencies())
+  }
+
+  // A relay trips only when the run's frequency has met its setting and delay.
+  claim every event in result.protection.relay_events {
+    event.is_justified(mill.stages, mill.step_ms, result.watch.frequencies())
+  }
+
   case = mill.cases[scenario.case]
   last_step = relay.steps_for(mill.duration_ms, mill.step_ms)
   trip_step = relay.steps_for(mill.generator_trip_ms, mill.step_ms)
@@ -49,6 +65,10 @@ pub fn simulate(mill: Study, scenario: Scenario, table: Table) -> Outcome {
   var error_hz = 0.0
   for step in 0..last_step + 1 {
     invariant watch.readings.size == step and identical(watch.limits, mill.limits)
+    invariant every at, reading in watch.readings { reading.ms == at * mill.step_ms }
+    invariant identical(protection.readings, watch.frequencies())
+    invariant identical(protection.stages, mill.stages) and protection.step_ms == mill.step_ms
+    invariant identical(protection.breakers.table, table)
 
     if step > 0 { plant.step() }
     watch.record(Reading { ms: step * mill.step_ms, hz: plant.hz(), bar: plant.bar })

@@ -19,6 +19,8 @@ pub type Watch {
   claim (@collapse is none)
     == every reading in @readings { @limits.min_hz <= reading.hz <= @limits.max_hz }
 
+pub spec fn Watch.frequencies(self) -> [F64] { @readings.map(reading => reading.hz) }
+
 // `start` only gives the extremes their first values, so record it too.
 pub fn Watch.new(limits: Limits, start: Reading) -> Watch {
   claim identical(result.limits, limits) and result.readings.is_empty()
