@@ -21,8 +21,21 @@ pub type Breakers { pub readonly table: Table, pub readonly sheds: List<Shed> = 
       and not @table.is_essential[shed.load]
   }
 
+pub spec fn Breakers.has_shed(self, load: Int, by_step: Int) -> Bool {
+  any shed in @sheds { shed.load == load and shed.step <= by_step }
+}
+
+// Whether every load that the table gives to the stage had gone by this step.
+pub spec fn Breakers.has_opened(self, stage: Int, by_step: Int) -> Bool {
+  every load, assigned in @table.stage_of {
+    if assigned is some(own) and own == stage { @has_shed(load, by_step) }
+  }
+}
+
 // Opens those of the stage's breakers that are still closed.
 fn Breakers.open(edit self, step: Int, stage: Size) {
+  proved require every shed in @sheds { shed.step <= step }
+  claim @has_opened(stage, step)
   claim identical(@table, old @table) and (old @sheds).is_prefix_of(@sheds)
   claim every at in old @sheds.size..@sheds.size {
     @sheds[at].step == step and @sheds[at].stage == stage
@@ -77,6 +90,27 @@ spec fn Channel.follows(self, stages: [Stage], step_ms: Int, readings: [F64]) ->
     }
 }
 
+// Whether it has acted on every step at which its stage could trip.
+spec fn Channel.has_missed_nothing(
+  self,
+  stage: Stage,
+  step_ms: Int,
+  readings: [F64],
+  breakers: Breakers,
+) -> Bool {
+  every step in 0..readings.size {
+    if may_trip(stage, step_ms, readings, step) {
+      @relay.has_tripped and match @opens_at {
+        some(due) => due <= step + @breaker_steps
+        none => breakers.has_opened(@stage, step + @breaker_steps)
+      }
+    }
+  }
+    and if @relay.has_tripped and @opens_at is none {
+      breakers.has_opened(@stage, readings.size - 1)
+    }
+}
+
 pub type Protection {
   channels: List<Channel>,
   pub readonly breakers: Breakers,
@@ -88,6 +122,16 @@ pub type Protection {
   pub readonly readings: ProofOnly<List<F64>> = proof_only([]),
 }
   claim every channel in @channels { channel.follows(@stages, @step_ms, @readings) }
+  claim every channel in @channels {
+    channel.has_missed_nothing(@stages[channel.stage], @step_ms, @readings, @breakers)
+  }
+
+  // Every stage that has loads is in service.
+  claim every stage in 0..@stages.size {
+    if any assigned in @breakers.table.stage_of { assigned is some(own) and own == stage } {
+      any channel in @channels { channel.stage == stage }
+    }
+  }
 
   // A load goes only when its stage's setting, delay and breaker time have been met.
   claim every shed in @breakers.sheds { shed.is_justified(@stages, @step_ms, @readings) }
@@ -131,6 +175,25 @@ pub fn Protection.read(edit self, step: Int, hz: F64) {
       @channels[left].follows(@stages, @step_ms, old @readings)
     }
 
+    invariant every done in 0..at {
+      @channels[done].has_missed_nothing(
+        @stages[@channels[done].stage],
+        @step_ms,
+        @readings,
+        @breakers,
+      )
+    }
+
+    invariant every left in at..@channels.size {
+      @channels[left].has_missed_nothing(
+        @stages[@channels[left].stage],
+        @step_ms,
+        old @readings,
+        @breakers,
+      )
+    }
+
+    invariant every each in 0..@channels.size { @channels[each].stage == old @channels[each].stage }
     invariant identical(@breakers.table, old @breakers.table)
     invariant every shed in @breakers.sheds { shed.is_justified(@stages, @step_ms, @readings) }
 
@@ -145,6 +208,20 @@ pub fn Protection.read(edit self, step: Int, hz: F64) {
       @breakers.open(step, channel.stage)
       channel.opens_at = none
     }
+  }
+}
+
+// A stage's loads are never late. `readings` may go on past those that the relays were given.
+pub proof fn sheds_when_due(protection: Protection, readings: [F64], stage: Int, step: Int) {
+  require 0 <= stage < protection.stages.size and step < protection.readings.size <= readings.size
+  require every at, hz in protection.readings { identical(hz, readings[at]) }
+  require may_shed(protection.stages[stage], protection.step_ms, readings, step)
+  claim protection.breakers.has_opened(stage, step)
+
+  if protection.channels.first_where(channel => channel.stage == stage) is some(channel) {
+    trip = step - channel.breaker_steps
+    prove may_trip(protection.stages[stage], protection.step_ms, protection.readings, trip)
+    prove channel.opens_at is none
   }
 }
 

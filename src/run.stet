@@ -1,7 +1,7 @@
 // Runs one scenario under one shedding table, and judges it.
 import ./equipment { Limits, Thousandths }
 import ./plant { Plant }
-import ./protection { Protection }
+import ./protection { Protection, may_shed, sheds_when_due }
 import ./relay
 import ./scenario { Scenario }
 import ./shedding { Table }
@@ -52,6 +52,15 @@ pub fn simulate(mill: Study, scenario: Scenario, table: Table) -> Outcome {
       and shed.is_justified(mill.stages, mill.step_ms, result.watch.frequencies())
   }
 
+  // Once those have been met, all of the stage's loads do go, unless the run has collapsed by then.
+  claim every at, stage in mill.stages {
+    every step in 0..result.watch.running_steps() {
+      if may_shed(stage, mill.step_ms, result.watch.frequencies(), step) {
+        result.protection.breakers.has_opened(at, step)
+      }
+    }
+  }
+
   // A relay trips only when the run's frequency has met its setting and delay.
   claim every event in result.protection.relay_events {
     event.is_justified(mill.stages, mill.step_ms, result.watch.frequencies())
@@ -81,6 +90,18 @@ pub fn simulate(mill: Study, scenario: Scenario, table: Table) -> Outcome {
     already_shed = protection.breakers.sheds.size
     protection.read(step, plant.hz())
     for shed in protection.breakers.sheds[already_shed..] { plant.shed_load(shed.load) }
+  }
+
+  prove protection.readings.size == watch.running_steps()
+  prove every at, hz in protection.readings { identical(hz, watch.frequencies()[at]) }
+  prove every at, stage in mill.stages {
+    every step in 0..watch.running_steps() {
+      if may_shed(stage, mill.step_ms, watch.frequencies(), step) {
+        protection.breakers.has_opened(at, step)
+      }
+    }
+  } by {
+    sheds_when_due(protection, watch.frequencies(), at, step)
   }
 
   sheds = protection.breakers.sheds

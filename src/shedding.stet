@@ -39,6 +39,9 @@ pub fn Table.assign(edit self, load: Size, stage: Size?) {
 pub fn Table.loads_of(self, stage: Size) -> List<Size> {
   claim every load in result { load < @stage_of.size and @stage_of[load] == stage }
   claim every load in result { not @is_essential[load] }
+  claim every load, assigned in @stage_of {
+    if assigned == stage { result.has(load) }
+  }
 
   var loads = List<Size>()
   for load, assigned in @stage_of {

@@ -21,6 +21,11 @@ pub type Watch {
 
 pub spec fn Watch.frequencies(self) -> [F64] { @readings.map(reading => reading.hz) }
 
+// A run ends at a collapse, so this many of its readings were taken with the generators running.
+pub spec fn Watch.running_steps(self) -> Int {
+  if @collapse is none { @readings.size } else { @readings.size - 1 }
+}
+
 // `start` only gives the extremes their first values, so record it too.
 pub fn Watch.new(limits: Limits, start: Reading) -> Watch {
   claim identical(result.limits, limits) and result.readings.is_empty()
