@@ -62,18 +62,41 @@ pub type Plant {
   pub readonly bar: F64,
 }
 
+pub spec fn Plant.has_generator(self, position: Int) -> Bool {
+  any unit in @units { unit.position == position }
+}
+
+pub spec fn Plant.has_load(self, position: Int) -> Bool {
+  any feeder in @feeders { feeder.position == position }
+}
+
 // The steady state at the moment of separation. Whatever the grid was taking or giving is now a
 // surplus or a deficit.
 pub fn Plant.new(mill: Study, case: Case) -> Plant {
+  proved require case.lines_up_with(mill.generators, mill.loads)
+  claim every at in 0..mill.generators.size {
+    result.has_generator(at) == (case.generation_mw[at] is not none)
+  }
+
+  claim every at in 0..mill.loads.size { result.has_load(at) == (F64(case.load_mw[at]) != 0.0) }
+
   step_s = F64(mill.step_ms) / 1000.0
   var units = List<Unit>(), feeders = List<Feeder>()
   for position, generator in mill.generators {
+    invariant every unit in units {
+      unit.position < position and case.generation_mw[unit.position] is not none
+    }
+
     if case.generation_mw[position] is some(mw) {
       units.push(Unit(position, generator, mw, step_s))
     }
   }
 
   for position, load in mill.loads {
+    invariant every feeder in feeders {
+      feeder.position < position and F64(case.load_mw[feeder.position]) != 0.0
+    }
+
     mw = F64(case.load_mw[position])
     if mw == 0.0 { continue }
 
@@ -106,6 +129,12 @@ fn Plant.add_up(edit self) {
 }
 
 pub fn Plant.trip_generator(edit self, position: Size) {
+  claim every at: Size {
+    @has_generator(at) == ((old self).has_generator(at) and at != position)
+  }
+
+  claim every at: Size { @has_load(at) == (old self).has_load(at) }
+
   @units.retain(unit => unit.position != position)
   if @units.is_empty() {
     panic("the last generator's trip is a blackout, and isn't simulated")
@@ -116,6 +145,12 @@ pub fn Plant.trip_generator(edit self, position: Size) {
 
 // The load's motors take their inertia with them.
 pub fn Plant.shed_load(edit self, position: Size) {
+  claim every at: Size {
+    @has_load(at) == ((old self).has_load(at) and at != position)
+  }
+
+  claim every at: Size { @has_generator(at) == (old self).has_generator(at) }
+
   @feeders.retain(feeder => feeder.position != position)
   @add_up()
 }
@@ -137,6 +172,9 @@ fn Plant.drawn_t_per_h(self) -> F64 {
 fn Plant.storage(self) -> F64 { @boiler.storage_kg_per_bar * 3.6 }
 
 pub fn Plant.step(edit self) {
+  claim every at: Size { @has_load(at) == (old self).has_load(at) }
+  claim every at: Size { @has_generator(at) == (old self).has_generator(at) }
+
   @step_rotors()
   @step_steam()
 }
@@ -144,6 +182,9 @@ pub fn Plant.step(edit self) {
 // The governor acts on the speed at the start of the step, and the turbine on the valve at its end.
 // Those two errors of half a step cancel, so keep them in this order.
 fn Plant.step_rotors(edit self) {
+  claim @units.size == old @units.size
+  claim every at in 0..@units.size { @units[at].position == old @units[at].position }
+
   speed = @speed
   pressure = @bar / @boiler.setpoint_bar
   var mean_shaft_mw = 0.0

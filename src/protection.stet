@@ -167,6 +167,7 @@ pub fn Protection.read(edit self, step: Int, hz: F64) {
   claim identical(@readings, old @readings + [hz])
   claim identical(@stages, old @stages) and @step_ms == old @step_ms
   claim identical(@breakers.table, old @breakers.table)
+  claim (old @breakers.sheds).is_prefix_of(@breakers.sheds)
 
   @readings = proof_only(@readings + [hz])
   for at, edit channel in @channels {
@@ -195,6 +196,7 @@ pub fn Protection.read(edit self, step: Int, hz: F64) {
 
     invariant every each in 0..@channels.size { @channels[each].stage == old @channels[each].stage }
     invariant identical(@breakers.table, old @breakers.table)
+    invariant (old @breakers.sheds).is_prefix_of(@breakers.sheds)
     invariant every shed in @breakers.sheds { shed.is_justified(@stages, @step_ms, @readings) }
 
     invariant every event in @relay_events { event.is_justified(@stages, @step_ms, @readings) }

@@ -1,11 +1,11 @@
 // Runs one scenario under one shedding table, and judges it.
 import ./equipment { Limits, Thousandths }
 import ./plant { Plant }
-import ./protection { Protection, may_shed, sheds_when_due }
+import ./protection { Protection, Shed, may_shed, sheds_when_due }
 import ./relay
 import ./scenario { Scenario }
 import ./shedding { Table }
-import ./study { Study }
+import ./study { Case, Study }
 import ./watch { Reading, Watch }
 
 pub type Failure =
@@ -30,6 +30,15 @@ pub data Outcome {
 }
 
 pub fn Outcome.survives(self) -> Bool { @failures.is_empty() }
+
+// Whether the plant has every load that was running in the case, apart from those that were shed.
+spec fn has_unshed_loads(plant: Plant, mill: Study, case: Case, sheds: [Shed]) -> Bool {
+  every load in 0..mill.loads.size {
+    load < case.load_mw.size
+      and plant.has_load(load)
+        == (F64(case.load_mw[load]) != 0.0 and every shed in sheds { shed.load != load })
+  }
+}
 
 pub fn simulate(mill: Study, scenario: Scenario, table: Table) -> Outcome {
   // A survivor was watched to the end, and never left the limits of pressure or frequency.
@@ -79,6 +88,16 @@ pub fn simulate(mill: Study, scenario: Scenario, table: Table) -> Outcome {
     invariant identical(protection.stages, mill.stages) and protection.step_ms == mill.step_ms
     invariant identical(protection.breakers.table, table)
 
+    // The physics loses a load at the step when its breaker opens, and in no other way.
+    invariant has_unshed_loads(plant, mill, case, protection.breakers.sheds)
+
+    // It loses the scenario's generator at the trip time, and no other.
+    invariant every at in 0..mill.generators.size {
+      plant.has_generator(at)
+        == (case.generation_mw[at] is not none
+          and not (scenario.tripped == at and (step - 1) * mill.step_ms >= mill.generator_trip_ms))
+    }
+
     if step > 0 { plant.step() }
     watch.record(Reading { ms: step * mill.step_ms, hz: plant.hz(), bar: plant.bar })
     error_hz += (plant.hz() - mill.nominal_hz).abs()
@@ -89,7 +108,13 @@ pub fn simulate(mill: Study, scenario: Scenario, table: Table) -> Outcome {
 
     already_shed = protection.breakers.sheds.size
     protection.read(step, plant.hz())
-    for shed in protection.breakers.sheds[already_shed..] { plant.shed_load(shed.load) }
+    spec before = plant
+    for at, shed in protection.breakers.sheds[already_shed..] {
+      invariant has_unshed_loads(plant, mill, case, protection.breakers.sheds[..already_shed + at])
+      invariant every unit: Size { plant.has_generator(unit) == before.has_generator(unit) }
+
+      plant.shed_load(shed.load)
+    }
   }
 
   prove protection.readings.size == watch.running_steps()

@@ -46,6 +46,10 @@ pub data Case {
   boiler_max_t_per_h: F64,
 }
 
+pub spec fn Case.lines_up_with(self, generators: [Generator], loads: [Load]) -> Bool {
+  @generation_mw.size == generators.size and @load_mw.size == loads.size
+}
+
 pub type Study {
   pub readonly nominal_hz: Positive,
   pub readonly duration_ms: Milliseconds,
@@ -59,6 +63,10 @@ pub type Study {
   pub readonly cases: List<Case>,
   pub readonly tables: List<NamedTable>,
 }
+  claim every case in @cases { case.lines_up_with(@generators, @loads) }
+
+  // A run that doesn't collapse lasts until its generator has tripped.
+  claim @generator_trip_ms < @duration_ms
 
 pub fn parse(text: Str) -> Study {
   file = json.decode_strict<StudyFile>(text) catch e { fail invalid_json(text, e) }
@@ -157,6 +165,8 @@ fn check_total_disruption(loads: [Load], cases: [Case]) {
 }
 
 fn resolve_case(file: StudyFile, entry: CaseEntry) -> Case {
+  claim if succeeds { result.lines_up_with(file.generators, file.loads) }
+
   place = "case \"{entry.name}\""
   check(not entry.generation_mw.is_empty(), "{place}: no generator is running")
 
