@@ -50,6 +50,15 @@ pub fn simulate(mill: Study, scenario: Scenario, table: Table) -> Outcome {
       }
   }
 
+  // A survivor was in the settled band for the last `settled_for_ms`, counting both ends.
+  claim if result.survives() {
+    every reading in result.watch.readings {
+      if reading.ms >= result.watch.latest.ms - mill.limits.settled_for_ms {
+        reading.is_in_band(mill.limits)
+      }
+    }
+  }
+
   // The readings are one step apart.
   claim every step, reading in result.watch.readings { reading.ms == step * mill.step_ms }
 
@@ -83,6 +92,10 @@ pub fn simulate(mill: Study, scenario: Scenario, table: Table) -> Outcome {
   var error_hz = 0.0
   for step in 0..last_step + 1 {
     invariant watch.readings.size == step and identical(watch.limits, mill.limits)
+    invariant if step == 0 {
+      identical(watch.latest, Reading { ms: 0, hz: plant.hz(), bar: plant.bar })
+    }
+
     invariant every at, reading in watch.readings { reading.ms == at * mill.step_ms }
     invariant identical(protection.readings, watch.frequencies())
     invariant identical(protection.stages, mill.stages) and protection.step_ms == mill.step_ms
@@ -143,6 +156,7 @@ pub fn simulate(mill: Study, scenario: Scenario, table: Table) -> Outcome {
 
 fn judge(watch: Watch, plant: Plant, protection: Protection) -> List<Failure> {
   claim if result.is_empty() { watch.steam_lost_ms is none and watch.collapse is none }
+  claim if result.is_empty() { watch.has_settled() }
 
   var failures = List<Failure>()
   if watch.steam_lost_ms is some(ms) { failures.push(:steam_lost(ms)) }

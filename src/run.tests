@@ -52,6 +52,23 @@ test "a frequency that stays outside the settled band fails" {
   expect outcome([(`"settled_min_hz": 58.5`, `"settled_min_hz": 59.8`)]).failures == [:unsettled]
 }
 
+test "one more millisecond of settled_for_ms takes in the dip, and fails the run" {
+  narrow_band = (`"settled_min_hz": 58.5`, `"settled_min_hz": 59.6`)
+
+  // Find the dip's last reading from the plant alone. Nothing is shed in this run.
+  mill = varied([])
+  var plant = Plant(mill, mill.cases[0]), last_low_ms = 0
+  for ms in 5..=20_000 by 5 {
+    plant.step()
+    if plant.hz() < 59.6 { last_low_ms = ms }
+  }
+
+  expect 1000 < last_low_ms < 2000
+  (settled_for_ms, is_settled) = each((19_999 - last_low_ms, true), (20_000 - last_low_ms, false))
+  ran = outcome([narrow_band, (`"min_bar"`, "\"settled_for_ms\": {settled_for_ms}, \"min_bar\"")])
+  expect if is_settled { ran.survives() } else { ran.failures == [:unsettled] }
+}
+
 test "a boiler that can never catch up fails, while the pressure is still good" {
   ran = outcome([(`"max_t_per_h": 200`, `"max_t_per_h": 95`)])
   expect ran.watch.lowest_bar > 59.0 and ran.failures == [:steam_running_out]

@@ -4,6 +4,10 @@ import ./equipment { Limits }
 
 pub data Reading { ms: Int, hz: F64, bar: F64 }
 
+pub spec fn Reading.is_in_band(self, limits: Limits) -> Bool {
+  limits.settled_min_hz <= @hz <= limits.settled_max_hz
+}
+
 pub type Watch {
   pub readonly limits: Limits,
   pub readonly latest: Reading,
@@ -18,6 +22,32 @@ pub type Watch {
   claim (@steam_lost_ms is none) == every reading in @readings { reading.bar >= @limits.min_bar }
   claim (@collapse is none)
     == every reading in @readings { @limits.min_hz <= reading.hz <= @limits.max_hz }
+
+  // The readings are in order of time.
+  claim if @readings.last() is some(last) { identical(@latest, last) }
+  claim every reading in @readings { reading.ms <= @latest.ms }
+
+  // `last_unsettled_ms` is the time of the last reading outside the settled band.
+  claim every reading in @readings {
+    reading.is_in_band(@limits) or (@last_unsettled_ms is some(ms) and reading.ms <= ms)
+  }
+  claim if @last_unsettled_ms is some(ms) {
+    any reading in @readings { reading.ms == ms and not reading.is_in_band(@limits) }
+  }
+
+  // Each extreme was really read, and no reading is beyond it.
+  claim if @readings.is_empty() {
+    identical(@slowest, @latest)
+      and identical(@fastest, @latest)
+      and identical(@lowest_bar, @latest.bar)
+  } else {
+    (any reading in @readings { identical(reading, @slowest) })
+      and (any reading in @readings { identical(reading, @fastest) })
+      and (any reading in @readings { identical(reading.bar, @lowest_bar) })
+  }
+  claim every reading in @readings {
+    not (reading.hz < @slowest.hz or reading.hz > @fastest.hz or reading.bar < @lowest_bar)
+  }
 
 pub spec fn Watch.frequencies(self) -> [F64] { @readings.map(reading => reading.hz) }
 
@@ -34,6 +64,12 @@ pub fn Watch.new(limits: Limits, start: Reading) -> Watch {
 }
 
 pub fn Watch.record(edit self, reading: Reading) {
+  proved require if @readings.is_empty() {
+    identical(reading, @latest)
+  } else {
+    reading.ms >= @latest.ms
+  }
+
   claim identical(@readings, old @readings + [reading]) and identical(@limits, old @limits)
 
   @readings = proof_only(@readings + [reading])
@@ -53,6 +89,10 @@ pub fn Watch.record(edit self, reading: Reading) {
 
 // Whether the frequency has been in the settled band for as long as the limits ask.
 pub fn Watch.has_settled(self) -> Bool {
+  claim result == every reading in @readings {
+    if reading.ms >= @latest.ms - @limits.settled_for_ms { reading.is_in_band(@limits) }
+  }
+
   unsettled_ms = @last_unsettled_ms else return true
   @latest.ms - unsettled_ms > @limits.settled_for_ms
 }
