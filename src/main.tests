@@ -86,3 +86,14 @@ test "if only an essential load could save the mill, no table is recommended" wi
     expect not ran.stdout.contains("least disruptive") and not ran.stdout.contains("pumps")
   })
 }
+
+test "whichever load is essential, the search leaves it out of its report" with scenarios {
+  (name, mw) = each(("mill", 3), ("shredder", 3), ("irrigation", 2))
+  load = "\"{name}\", \"mw\": {mw}, \"essential\": "
+  no_shedding = (`{"first": ["mill"], "second": ["shredder", "irrigation"]}`, `{}`)
+  with_mill([no_shedding, ("true", "false"), ("{load}false", "{load}true")], () => {
+    ran = run_command("mill.json")
+    expect ran.exit_code == 0 and ran.stdout.starts_with("Tested 27 tables, and there are no")
+    expect ran.stdout.contains(" sheds ") and not ran.stdout.contains(name)
+  })
+}

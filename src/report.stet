@@ -15,6 +15,8 @@ data Entry { scenario: Scenario, outcome: Outcome? }
 pub data Report { text: Text, survives: Bool }
 
 pub fn of_findings(mill: Study, findings: Findings) -> Report {
+  proved require every tested in findings.trials { tested.table.spares_essentials(mill.loads) }
+
   best = findings.trials[findings.best]
   tables = findings.tested.with_noun("table", "tables")
   var summary = if findings.is_exhaustive {
@@ -41,6 +43,8 @@ pub fn of_findings(mill: Study, findings: Findings) -> Report {
 
 // Runs every scenario under the table, and describes what happened.
 pub fn of_table(mill: Study, heading: Str, table: Table) -> Report {
+  proved require table.spares_essentials(mill.loads)
+
   entries = scenario.all_of(mill.cases).map(each => Entry {
     scenario: each,
     outcome: if each.is_blackout(mill.cases) { none } else { run.simulate(mill, each, table) },
@@ -80,6 +84,9 @@ fn blackout_warning(count: Int) -> Text {
 fn seconds(ms: Int) -> Text { "{Thousandths.units(ms)} s" }
 
 fn stage_rows(mill: Study, table: Table) -> List<List<Text>> {
+  // This is where a table is printed, so every caller has to show that it lists no essential load.
+  proved require table.spares_essentials(mill.loads)
+
   var rows: List<List<Text>> = [["Stage", "Below", "Delay", "Breaker", "Sheds"]]
   for at, stage in mill.stages {
     loads = table.loads_of(at).map(load => mill.loads[load].name)

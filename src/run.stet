@@ -41,6 +41,13 @@ spec fn has_unshed_loads(plant: Plant, mill: Study, case: Case, sheds: [Shed]) -
 }
 
 pub fn simulate(mill: Study, scenario: Scenario, table: Table) -> Outcome {
+  proved require table.spares_essentials(mill.loads)
+
+  // No load that the study marks essential is shed.
+  claim every shed in result.protection.breakers.sheds {
+    shed.load < mill.loads.size and not mill.loads[shed.load].essential
+  }
+
   // A survivor was watched to the end, and never left the limits of pressure or frequency.
   claim if result.survives() {
     (result.watch.readings.size - 1) * mill.step_ms >= mill.duration_ms

@@ -2,6 +2,7 @@
 // best table that it hasn't yet changed. Any table can be reached in that way, so with a large
 // enough budget it tests them all.
 import parallel
+import ./equipment { Load }
 import ./scenario
 import ./shedding { Table }
 import ./study { Study }
@@ -27,10 +28,13 @@ type Search {
   seen: Set<List<Size?>> = Set(),
   untested: List<Table> = [],
   is_cut_short: Bool = false,
+  loads: ProofOnly<List<Load>>,
 }
+  claim every table in @untested { table.is_for(@loads) }
 
 // The study's own tables are all tested, even if there are more of them than the budget.
 pub fn explore(mill: Study, budget: Budget) -> Findings {
+  claim every tested in result.trials { tested.table.spares_essentials(mill.loads) }
   claim result.best < result.trials.size
   claim every tested in result.trials {
     if tested.failed == 0 {
@@ -40,12 +44,20 @@ pub fn explore(mill: Study, budget: Budget) -> Findings {
   }
 
   scenarios = scenario.all_of(mill.cases).filter(each => not each.is_blackout(mill.cases))
-  var search = Search { budget, untested: mill.tables.map(named => named.table) }
+  var search = Search {
+    budget,
+    untested: mill.tables.map(named => named.table),
+    loads: proof_only(mill.loads),
+  }
+
   for named in mill.tables { _ = search.seen.add(named.table.stage_of) }
   search.propose_starts(mill)
 
   var trials = List<Trial>(), leads = Heap<Lead>()
   loop {
+    invariant identical(search.loads, mill.loads)
+    invariant every tested in trials { tested.table.is_for(mill.loads) }
+
     tables = replace(edit search.untested, [])
     for tested in take parallel.map(tables, table => trial.of_table(mill, scenarios, table)) {
       trials.push(tested)
@@ -79,6 +91,8 @@ fn is_ahead(trials: [Trial], a: Lead, b: Lead) -> Bool {
 }
 
 fn Search.propose(edit self, table: Table) {
+  proved require table.is_for(@loads)
+
   if @seen.has(table.stage_of) { return }
   if @seen.size >= @budget {
     @is_cut_short = true
@@ -92,6 +106,8 @@ fn Search.propose(edit self, table: Table) {
 // The tables that an engineer would try first: nothing, and then more and more of the loads with
 // the lowest weights, either spread over the stages or all on the one that acts first.
 fn Search.propose_starts(edit self, mill: Study) {
+  proved require identical(@loads, mill.loads)
+
   @propose(Table.empty(mill.loads))
   if mill.stages.is_empty() { return }
 
@@ -112,6 +128,8 @@ fn Search.propose_starts(edit self, mill: Study) {
 
 // Puts one load on another stage, or takes it out.
 fn Search.propose_moves(edit self, table: Table, stage_count: Size) {
+  proved require table.is_for(@loads)
+
   for load in sheddable(table) {
     for stage in 0..=stage_count {
       if @is_cut_short { return }
@@ -124,6 +142,8 @@ fn Search.propose_moves(edit self, table: Table, stage_count: Size) {
 
 // Has two loads change places.
 fn Search.propose_swaps(edit self, table: Table) {
+  proved require table.is_for(@loads)
+
   loads = sheddable(table)
   for at, one in loads {
     for other in loads[..at] {

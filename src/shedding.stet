@@ -12,6 +12,19 @@ pub type Table { pub readonly is_essential: List<Bool>, pub readonly stage_of: L
     if @is_essential[load] { @stage_of[load] is none }
   }
 
+// Whether its essential marks are those of these loads.
+pub spec fn Table.is_for(self, loads: [Load]) -> Bool {
+  @is_essential.size == loads.size
+    and every at, load in loads { @is_essential[at] == load.essential }
+}
+
+// Whether it leaves out each of these loads that is essential, whatever its own marks say.
+pub spec fn Table.spares_essentials(self, loads: [Load]) -> Bool {
+  @stage_of.size == loads.size and every at, load in loads {
+    if load.essential { @stage_of[at] is none }
+  }
+}
+
 // The table that sheds nothing. Every other table is made from this one.
 pub fn Table.empty(loads: [Load]) -> Table {
   claim result.is_essential.size == loads.size

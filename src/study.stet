@@ -65,10 +65,22 @@ pub type Study {
 }
   claim every case in @cases { case.lines_up_with(@generators, @loads) }
 
+  // The engineer's tables carry the study's own essential marks.
+  claim every named in @tables { named.table.is_for(@loads) }
+
   // A run that doesn't collapse lasts until its generator has tripped.
   claim @generator_trip_ms < @duration_ms
 
 pub fn parse(text: Str) -> Study {
+  // The essential marks, the relays' settings and the limits are those in the file.
+  claim if succeeds {
+    if json.decode_strict<StudyFile>(text) returns file {
+      identical(result.loads, file.loads)
+        and identical(result.stages, file.stages)
+        and identical(result.limits, file.limits)
+    }
+  }
+
   file = json.decode_strict<StudyFile>(text) catch e { fail invalid_json(text, e) }
   check_names("generators", file.generators.map(generator => generator.name))
   check_names("loads", file.loads.map(load => load.name))
@@ -202,6 +214,8 @@ fn resolve_case(file: StudyFile, entry: CaseEntry) -> Case {
 }
 
 fn resolve_table(file: StudyFile, entry: TableEntry) -> NamedTable {
+  claim if succeeds { result.table.is_for(file.loads) }
+
   place = "table \"{entry.name}\""
   var table = Table.empty(file.loads)
   for stage_name, load_names in entry.shed {

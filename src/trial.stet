@@ -13,6 +13,7 @@ pub data Trial {
 }
 
 pub fn of_table(mill: Study, scenarios: [Scenario], table: Table) -> Trial {
+  proved require table.spares_essentials(mill.loads)
   claim identical(result.table, table)
   claim (result.failed == 0)
     == every scenario in scenarios { run.simulate(mill, scenario, table).survives() }
