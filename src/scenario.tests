@@ -9,3 +9,8 @@ test "each running generator trips in turn, and the trip of a lone one is a blac
   expect scenarios.map(scenario => scenario.is_blackout(mill.cases))
     == [false, true, false, false, false]
 }
+
+test "a generator that runs at 0 MW keeps the other's trip from being a blackout" {
+  mill = varied([(`"B": 4`, `"B": 0`)])
+  expect required_of(mill.cases).map(scenario => scenario.tripped) == [none, 0, 1]
+}

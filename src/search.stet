@@ -43,7 +43,7 @@ pub fn explore(mill: Study, budget: Budget) -> Findings {
     }
   }
 
-  scenarios = scenario.all_of(mill.cases).filter(each => not each.is_blackout(mill.cases))
+  scenarios = scenario.required_of(mill.cases)
   var search = Search {
     budget,
     untested: mill.tables.map(named => named.table),
