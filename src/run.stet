@@ -91,6 +91,11 @@ pub fn simulate(mill: Study, scenario: Scenario, table: Table) -> Outcome {
     event.is_justified(mill.stages, mill.step_ms, result.watch.frequencies())
   }
 
+  // The disruption is what the shed loads were taking in this case, each times its weight.
+  claim result.disruption.units == result.protection.breakers.sheds.sum(
+    shed => mill.cases[scenario.case].load_mw[shed.load].units * mill.loads[shed.load].weight
+  )
+
   case = mill.cases[scenario.case]
   last_step = relay.steps_for(mill.duration_ms, mill.step_ms)
   trip_step = relay.steps_for(mill.generator_trip_ms, mill.step_ms)

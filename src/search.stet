@@ -35,7 +35,18 @@ type Search {
 // The study's own tables are all tested, even if there are more of them than the budget.
 pub fn explore(mill: Study, budget: Budget) -> Findings {
   claim every tested in result.trials { tested.table.spares_essentials(mill.loads) }
+
+  // Each score comes from running that table on every scenario but the blackouts.
+  claim every tested in result.trials {
+    identical(tested, trial.of_table(mill, scenario.required_of(mill.cases), tested.table))
+  }
+
+  claim result.scenario_count == scenario.required_of(mill.cases).size
+  claim result.trials.size >= mill.tables.size
+  claim every at, named in mill.tables { identical(result.trials[at].table, named.table) }
+
   claim result.best < result.trials.size
+  claim every tested in result.trials { result.trials[result.best].failed <= tested.failed }
   claim every tested in result.trials {
     if tested.failed == 0 {
       result.trials[result.best].failed == 0
@@ -57,6 +68,17 @@ pub fn explore(mill: Study, budget: Budget) -> Findings {
   loop {
     invariant identical(search.loads, mill.loads)
     invariant every tested in trials { tested.table.is_for(mill.loads) }
+    invariant every tested in trials {
+      identical(tested, trial.of_table(mill, scenarios, tested.table))
+    }
+
+    invariant trials.size + search.untested.size >= mill.tables.size
+    invariant if trials.is_empty() {
+      every at, named in mill.tables { identical(search.untested[at], named.table) }
+    } else {
+      trials.size >= mill.tables.size
+        and every at, named in mill.tables { identical(trials[at].table, named.table) }
+    }
 
     tables = replace(edit search.untested, [])
     for tested in take parallel.map(tables, table => trial.of_table(mill, scenarios, table)) {
@@ -107,6 +129,7 @@ fn Search.propose(edit self, table: Table) {
 // the lowest weights, either spread over the stages or all on the one that acts first.
 fn Search.propose_starts(edit self, mill: Study) {
   proved require identical(@loads, mill.loads)
+  claim (old @untested).is_prefix_of(@untested)
 
   @propose(Table.empty(mill.loads))
   if mill.stages.is_empty() { return }

@@ -12,11 +12,35 @@ pub data Trial {
   strain: F64,  // Over the scenarios that it fails.
 }
 
+// For the claims that add up runs. To a proof, this is none only if the run panics.
+fn known_outcome(mill: Study, scenario: Scenario, table: Table) -> run.Outcome? {
+  proved require table.spares_essentials(mill.loads)
+
+  run.simulate(mill, scenario, table)
+}
+
+pub spec fn failure_count(mill: Study, scenarios: [Scenario], table: Table) -> Int {
+  require table.spares_essentials(mill.loads)
+
+  scenarios.count(
+    scenario => known_outcome(mill, scenario, table) is some(ran) and not ran.survives()
+  )
+}
+
+// In thousandths.
+pub spec fn total_disruption(mill: Study, scenarios: [Scenario], table: Table) -> Int {
+  require table.spares_essentials(mill.loads)
+
+  scenarios.sum(scenario => known_outcome(mill, scenario, table)?.disruption.units else 0)
+}
+
 pub fn of_table(mill: Study, scenarios: [Scenario], table: Table) -> Trial {
   proved require table.spares_essentials(mill.loads)
   claim identical(result.table, table)
   claim (result.failed == 0)
     == every scenario in scenarios { run.simulate(mill, scenario, table).survives() }
+  claim result.failed == failure_count(mill, scenarios, table)
+  claim result.disruption.units == total_disruption(mill, scenarios, table)
 
   var failed: Size = 0, disruption: Thousandths = 0, strain = 0.0
   for scenario in scenarios {
@@ -51,6 +75,9 @@ pub fn best_of(trials: [Trial]) -> Size {
       trials[result].failed == 0 and trials[result].disruption <= trial.disruption
     }
   }
+
+  // No table fails fewer scenarios.
+  claim every trial in trials { trials[result].failed <= trial.failed }
 
   var best: Size = 0
   for at, trial in trials {
