@@ -5,6 +5,7 @@ import system
 import ./report { Report }
 import ./search
 import ./study { Study }
+import ./trial
 
 // Simulates a sugar mill that loses the grid, and finds which loads its relays must shed.
 data Options {
@@ -18,16 +19,48 @@ Options is cli.Cli {
 }
 
 fn named_table_report(mill: Study, name: Str) -> Report {
+  claim fails == every each in mill.tables { each.name != name }
+  claim if succeeds {
+    any each in mill.tables {
+      each.name == name and result.survives == trial.survives_all(mill, each.table)
+    }
+  }
+
   named = mill.tables.first_where(named => named.name == name)
     else fail study.Invalid { message: "no table is named \"{name}\"" }
   report.of_table(mill, "Table \"{name}\"", named.table)
 }
 
+fn search_report(mill: Study, budget: search.Budget) -> Report {
+  // The verdict is good exactly when one of the tested tables survives.
+  claim result.survives
+    == any tested in search.explore(mill, budget).trials { trial.survives_all(mill, tested.table) }
+
+  report.of_findings(mill, search.explore(mill, budget))
+}
+
 fn run(options: Options) -> u8 {
+  // One table is described, for the study that was read, and its verdict gives the exit code.
+  claim report.of_table.calls.size <= 1
+  claim before report.of_table(described, _, _) {
+    last study.parse returned parsed and identical(parsed, described)
+  }
+
+  claim if succeeds {
+    last report.of_table returned details and result == if details.survives { 0 } else { 1 }
+  }
+
+  // What is printed ends with that description.
+  claim if succeeds {
+    last report.of_table returned details
+      and io.printed() is some(out)
+      and out.ends_with(details.text)
+  }
+
   mill = study.parse(io.read_text(options.file.path()))
   found = match options.table {
     some(name) => named_table_report(mill, name)
-    none => report.of_findings(mill, search.explore(mill, options.max_tables))
+    none => search_report(mill, options.max_tables)
   }
 
   io.with_stdout(add => add(found.text))
@@ -35,6 +68,9 @@ fn run(options: Options) -> u8 {
 }
 
 fn main() -> u8 {
+  claim every run(_) returned code { result == code }
+  claim if run failed _ { result == 2 }
+
   options = cli.read<Options>("islanding") catch e { return cli.report(e) }
   run(options) catch failure {
     message = match failure {

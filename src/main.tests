@@ -97,3 +97,38 @@ test "whichever load is essential, the search leaves it out of its report" with 
     expect ran.stdout.contains(" sheds ") and not ran.stdout.contains(name)
   })
 }
+
+// Adds a second case, with these fields.
+fn second_case(fields: Str) -> Text {
+  "36}, \{\"name\": \"night\", \"process_steam_t_per_h\": 0, {fields}}"
+}
+
+test "a failure in a later case alone exits with 1" with scenarios {
+  night = second_case(`"generation_mw": {"B": 8}, "load_mw": {"pumps": 9}`)
+  with_mill([("36}", night)], () => {
+    ran = run_command(each("mill.json", "mill.json --table installed"))
+    expect ran.exit_code == 1 and ran.stdout.contains("This table FAILS 1 of 4 scenarios")
+  })
+}
+
+test "the search and the report leave out the same blackout" with scenarios {
+  night = second_case(`"generation_mw": {"B": 8}, "load_mw": {"pumps": 0}`)
+  with_mill([("36}", night)], () => {
+    ran = run_command("mill.json --max-tables 1")
+    expect ran.exit_code == 0 and ran.stdout.count("BLACKOUT") == 1
+    expect ran.stdout.count(" survives 4 of 4 scenarios, with a disruption of 38.000.") == 2
+  })
+}
+
+test "each of the engineer's tables gets its own verdict, even beyond the budget" with scenarios {
+  with_mill([(`"tables": [`, `"tables": [{"name": "bare", "shed": {}},`)], () => {
+    ran = run_command("mill.json --max-tables 1")
+    expect ran.exit_code == 0
+    expect ran.stdout.lines()[1..3] == [
+      `Your table "bare" FAILS 2 of 3 scenarios, with a disruption of 0.000.`,
+      `Your table "installed" survives 3 of 3 scenarios, with a disruption of 38.000.`,
+    ]
+    expect run_command("mill.json --table bare").exit_code == 1
+    expect run_command("mill.json --table installed").exit_code == 0
+  })
+}

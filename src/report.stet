@@ -8,14 +8,49 @@ import ./scenario { Scenario }
 import ./search { Findings }
 import ./shedding { Table }
 import ./study { Case, Study }
+import ./trial { survives, survives_all }
 
 // A blackout isn't simulated, so it has no outcome.
 data Entry { scenario: Scenario, outcome: Outcome? }
+
+spec fn Entry.is_failure(self) -> Bool { @outcome is some(ran) and not ran.survives() }
+
+fn Entry.new(mill: Study, scenario: Scenario, table: Table) -> Entry {
+  proved require table.spares_essentials(mill.loads) and scenario.can_happen(mill.cases)
+  claim (result.outcome is not none) == scenario.is_required(mill.cases)
+  claim result.is_failure()
+    == (scenario.is_required(mill.cases) and not survives(mill, scenario, table))
+
+  if scenario.is_blackout(mill.cases) { return Entry { scenario, outcome: none } }
+  Entry { scenario, outcome: run.simulate(mill, scenario, table) }
+}
+
+fn entries_of(mill: Study, table: Table) -> List<Entry> {
+  proved require table.spares_essentials(mill.loads)
+  claim survives_all(mill, table) == every entry in result { not entry.is_failure() }
+
+  scenarios = scenario.all_of(mill.cases)
+  entries = scenarios.map(each => Entry(mill, each, table))
+  prove every at, each in scenarios {
+    entries[at].is_failure() == (each.is_required(mill.cases) and not survives(mill, each, table))
+  }
+
+  prove every each: Scenario {
+    if each.is_required(mill.cases) { scenarios.has(each) }
+  }
+
+  entries
+}
 
 pub data Report { text: Text, survives: Bool }
 
 pub fn of_findings(mill: Study, findings: Findings) -> Report {
   proved require every tested in findings.trials { tested.table.spares_essentials(mill.loads) }
+  proved require findings.best < findings.trials.size
+
+  // The table that is described is the chosen one, and the verdict is that table's.
+  claim before of_table(_, _, table) { identical(table, findings.trials[findings.best].table) }
+  claim result.survives == survives_all(mill, findings.trials[findings.best].table)
 
   best = findings.trials[findings.best]
   tables = findings.tested.with_noun("table", "tables")
@@ -44,14 +79,12 @@ pub fn of_findings(mill: Study, findings: Findings) -> Report {
 // Runs every scenario under the table, and describes what happened.
 pub fn of_table(mill: Study, heading: Str, table: Table) -> Report {
   proved require table.spares_essentials(mill.loads)
+  claim result.survives == survives_all(mill, table)
 
-  entries = scenario.all_of(mill.cases).map(each => Entry {
-    scenario: each,
-    outcome: if each.is_blackout(mill.cases) { none } else { run.simulate(mill, each, table) },
-  })
-
+  entries = entries_of(mill, table)
   outcomes = entries.filter_map(entry => entry.outcome)
   failed = outcomes.count(outcome => not outcome.survives())
+  prove (failed == 0) == every entry in entries { not entry.is_failure() }
   disruption = outcomes.sum(outcome => outcome.disruption)
   sections: List<Text> = [
     section(heading, stage_rows(mill, table), [:left, :right, :right, :right]),

@@ -41,6 +41,10 @@ pub fn explore(mill: Study, budget: Budget) -> Findings {
     identical(tested, trial.of_table(mill, scenario.required_of(mill.cases), tested.table))
   }
 
+  claim every tested in result.trials {
+    (tested.failed == 0) == trial.survives_all(mill, tested.table)
+  }
+
   claim result.scenario_count == scenario.required_of(mill.cases).size
   claim result.trials.size >= mill.tables.size
   claim every at, named in mill.tables { identical(result.trials[at].table, named.table) }
@@ -70,6 +74,10 @@ pub fn explore(mill: Study, budget: Budget) -> Findings {
     invariant every tested in trials { tested.table.is_for(mill.loads) }
     invariant every tested in trials {
       identical(tested, trial.of_table(mill, scenarios, tested.table))
+    }
+
+    invariant every tested in trials {
+      (tested.failed == 0) == trial.survives_all(mill, tested.table)
     }
 
     invariant trials.size + search.untested.size >= mill.tables.size

@@ -12,11 +12,24 @@ pub data Trial {
   strain: F64,  // Over the scenarios that it fails.
 }
 
-// For the claims that add up runs. To a proof, this is none only if the run panics.
+// For the claims about many runs. To a proof, this is none only if the run panics.
 fn known_outcome(mill: Study, scenario: Scenario, table: Table) -> run.Outcome? {
   proved require table.spares_essentials(mill.loads)
 
   run.simulate(mill, scenario, table)
+}
+
+pub spec fn survives(mill: Study, scenario: Scenario, table: Table) -> Bool {
+  table.spares_essentials(mill.loads)
+    and known_outcome(mill, scenario, table) is some(ran)
+    and ran.survives()
+}
+
+// Whether the table survives every case alone, and with each trip that leaves a generator running.
+pub spec fn survives_all(mill: Study, table: Table) -> Bool {
+  every scenario: Scenario {
+    if scenario.is_required(mill.cases) { survives(mill, scenario, table) }
+  }
 }
 
 pub spec fn failure_count(mill: Study, scenarios: [Scenario], table: Table) -> Int {
@@ -37,8 +50,7 @@ pub spec fn total_disruption(mill: Study, scenarios: [Scenario], table: Table) -
 pub fn of_table(mill: Study, scenarios: [Scenario], table: Table) -> Trial {
   proved require table.spares_essentials(mill.loads)
   claim identical(result.table, table)
-  claim (result.failed == 0)
-    == every scenario in scenarios { run.simulate(mill, scenario, table).survives() }
+  claim (result.failed == 0) == every scenario in scenarios { survives(mill, scenario, table) }
   claim result.failed == failure_count(mill, scenarios, table)
   claim result.disruption.units == total_disruption(mill, scenarios, table)
 
