@@ -3,7 +3,7 @@
 // have their own tests, so it sheds each load when the real run did.
 import ./protection { Shed }
 import ./run
-import ./samples { is_near }
+import ./samples { at_50_hz, is_near }
 import ./scenario { Scenario }
 import ./study { Study }
 
@@ -30,8 +30,8 @@ fn rates(mill: Study, state: [F64], running: [Bool], connected: [Bool]) -> List<
   }
 
   for at, load in mill.loads {
-    if not connected[at] { continue }
-    surplus_mw -= F64(load.mw) * speed.pow(F64(load.speed_exponent))
+    if not connected[at] or case.load_mw[at] == 0 { continue }
+    surplus_mw -= F64(case.load_mw[at]) * speed.pow(F64(load.speed_exponent))
     inertia += load.inertia_s * F64(load.mw)
   }
 
@@ -79,6 +79,7 @@ fn trace_of(
 
 type Dispatch = Int where 0 <= it <= 8
 type Exponent = Int where 0 <= it <= 3
+type MillLoad = Int where 0 <= it <= 5
 type Position = Int where 0 <= it <= 1
 
 test "the extremes agree with the plain model's to 0.01 Hz and 0.01 bar" (
@@ -86,18 +87,24 @@ test "the extremes agree with the plain model's to 0.01 Hz and 0.01 bar" (
   b: Dispatch,
   exponent: Exponent,
   tripped: Position?,
+  mill_mw: MillLoad?,
+  is_50_hz: Bool,
 ) {
   set_time_limit(120s)
-  mill = samples.varied([
-    (`"A": 6, "B": 4`, "\"A\": {a}, \"B\": {b}"),
-    (`5, "speed_exponent": 0`, "5, \"inertia_s\": 1.5, \"speed_exponent\": {exponent}"),
-    (`bar": 1000`, `bar": 100`),
-    ("20000", `4000, "generator_trip_ms": 250`),
-  ])
+  load_mw = if mill_mw is some(mw) { ", \"load_mw\": \{\"mill\": {mw}}" } else { "" }
+  frequency: List<(Str, Str)> = if is_50_hz { at_50_hz } else { [] }
+  mill = samples.varied(
+    frequency + [
+      (`"A": 6, "B": 4}`, "\"A\": {a}, \"B\": {b}}{load_mw}"),
+      (`5, "speed_exponent": 0`, "5, \"inertia_s\": 1.5, \"speed_exponent\": {exponent}"),
+      (`bar": 1000`, `bar": 100`),
+      ("20000", `4000, "generator_trip_ms": 250`),
+    ]
+  )
   ran = run.simulate(mill, Scenario { case: 0, tripped }, mill.tables[0].table)
   watch = ran.watch
   states = trace_of(mill, F64(a), F64(b), tripped, ran.protection.breakers.sheds, watch.latest.ms)
-  var slowest = 60.0, fastest = 60.0, lowest_bar = 60.0
+  var slowest = states[0][0], fastest = states[0][0], lowest_bar = 60.0
   for state in states {
     slowest = min(slowest, state[0])
     fastest = max(fastest, state[0])

@@ -1,6 +1,6 @@
 // Each expected number here is worked out by hand. The small mill stores 80 MJ, makes 10 MW with
 // 90 t/h of steam, and has 12 MW of load. Its governors' gains are 250 and 160 MW.
-import ./samples { is_near, varied }
+import ./samples { at_50_hz, is_near, varied }
 
 fn start(edits: [(Str, Str)]) -> Plant {
   mill = varied(edits)
@@ -12,9 +12,10 @@ fn Plant.wait(edit self, ms: Int) {
 }
 
 fn Plant.first_hz_per_s(take self) -> F64 {
+  start_hz = @hz()
   var plant = self
   plant.wait(5)
-  (plant.hz() - 60.0) / 0.005
+  (plant.hz() - start_hz) / 0.005
 }
 
 test "a mill that was neither importing nor exporting stays as it was" {
@@ -43,6 +44,27 @@ test "the governors settle on their droop lines, and the boiler at its setpoint"
   plant.wait(600_000)
   expect is_near(plant.hz(), 60.0 * (1.0 - 2.0 / 410.0), 1e-5)
   expect is_near(plant.bar, 60.0, 1e-4)
+}
+
+test "at 50 Hz, the first fall and the droop are shares of 50" {
+  var plant = start(at_50_hz)
+  expect plant.hz() == 50.0 and is_near(plant.first_hz_per_s(), -50.0 * 2.0 / 160.0, 0.001)
+  plant.wait(600_000)
+  expect is_near(plant.hz(), 50.0 * (1.0 - 2.0 / 410.0), 1e-5)
+  expect plant.can_balance(49.75, 49.76, 60.0)
+  expect not plant.can_balance(49.76, 51.0, 60.0) and not plant.can_balance(49.0, 49.75, 60.0)
+}
+
+test "a case's load_mw sets a load's power, and its inertia stays unless it is stopped" {
+  // The mill's motors store 30 MJ, and the other loads leave 1 MW to spare.
+  (mw, stored_mj) = each((0.0, 80.0), (0.001, 110.0), (1.5, 110.0), (6.0, 110.0))
+  var plant = start([
+    (`"weight": 5`, `"weight": 5, "inertia_s": 10`),
+    (`"B": 4}`, "\"B\": 4}, \"load_mw\": \{\"mill\": {mw}}"),
+  ])
+  expect is_near(plant.first_hz_per_s(), 60.0 * (1.0 - mw) / (2.0 * stored_mj), 0.001)
+  plant.shed_load(1)
+  expect is_near(plant.first_hz_per_s(), 60.0 * 1.0 / 160.0, 0.001)
 }
 
 test "with the valve wide open, fans slow until they take what there is" {

@@ -1,4 +1,4 @@
-import ./samples { varied }
+import ./samples { at_50_hz, varied }
 
 test "any value at the end of its range is refused, or gives a report of plain numbers" {
   (name, value) = each(
@@ -37,4 +37,24 @@ test "accented names line up, and control characters aren't printed" {
   text = of_table(mill, "Table", mill.tables[0].table).text
   expect text.contains("  Case          Trip") and text.contains("  safra úmida�  A ")
   expect not text.bytes.has(27)
+}
+
+fn installed_report(edits: [(Str, Str)]) -> Text {
+  mill = varied(edits)
+  of_table(mill, "Table", mill.tables[0].table).text
+}
+
+test "a 50 Hz mill is reported in its own frequencies" {
+  // At 60 Hz, this row has 58.36, 60.00 and 59.28.
+  expect installed_report(at_50_hz).contains("  crush  B      48.63   50.00   49.40 ")
+}
+
+test "a timeline gives the tie's power and a shed load's by the case's load_mw" {
+  (mw, tie) = each(
+    ("2.500", "while importing 1.500 MW"),
+    ("1.000", "with no power crossing the tie"),
+    ("0.250", "while exporting 0.750 MW"),
+  )
+  text = installed_report([(`"B": 4}`, "\"B\": 4}, \"load_mw\": \{\"mill\": {mw}}")])
+  expect text.count("grid lost {tie}\n") == 3 and text.contains("first sheds mill, {mw} MW\n")
 }

@@ -1,4 +1,4 @@
-import ./samples { is_near, varied }
+import ./samples { at_50_hz, is_near, varied }
 
 const trip_b: Size? = 1
 const small_drum = (`bar": 1000`, `bar": 30`)
@@ -90,6 +90,30 @@ test "a deficit that is too small to show within the run fails" {
 test "a run that ends while a relay is timing fails" {
   ran = outcome([(`"below_hz": 59, "delay_ms": 100`, `"below_hz": 59.9, "delay_ms": 30000`)])
   expect ran.failures == [:still_shedding]
+}
+
+test "a 50 Hz mill does what the 60 Hz one does, at five sixths of the frequency" {
+  tripped: Size? = each(none, 0, 1)
+  edits: List<(Str, Str)> = each([], [no_shedding])
+  sixty = outcome(edits, tripped)
+  fifty = outcome(edits + at_50_hz, tripped)
+  expect fifty.failures == sixty.failures and fifty.disruption == sixty.disruption
+  expect fifty.protection.relay_events == sixty.protection.relay_events
+  expect fifty.protection.breakers.sheds == sixty.protection.breakers.sheds
+  expect is_near(fifty.watch.slowest.hz * 1.2, sixty.watch.slowest.hz, 1e-9)
+  expect is_near(fifty.watch.fastest.hz * 1.2, sixty.watch.fastest.hz, 1e-9)
+  expect is_near(fifty.strain * 1.2, sixty.strain, 1e-9)
+  expect fifty.watch.lowest_bar == sixty.watch.lowest_bar
+}
+
+test "a shed load counts for what it was taking in the scenario's own case" {
+  light = `{"name": "light", "generation_mw": {"A": 6, "B": 4}, "process_steam_t_per_h": 36, `
+    + `"load_mw": {"mill": 2.125, "shredder": 4, "irrigation": 0}}`
+  mill = varied([("36}", "36}, {light}")])
+  ran = simulate(mill, Scenario { case: 1, tripped: 0 }, mill.tables[0].table)
+  expect ran.survives() and ran.protection.breakers.sheds.map(shed => shed.load) == [1, 2, 3]
+  expect ran.shed_mw == 6.125 and ran.disruption == 18.625  // 2.125 * 5 + 4 * 2
+  expect simulate(mill, Scenario { case: 0, tripped: 0 }, mill.tables[0].table).disruption == 23
 }
 
 type Tenths = Int where 0 <= it <= 80

@@ -33,6 +33,17 @@ pub const small_mill = """
   }
   """
 
+// The edits that move the small mill to 50 Hz. Every setting is five sixths of what it was.
+pub const at_50_hz: List<(Str, Str)> = [
+  (`"limits"`, `"nominal_hz": 50, "limits"`),
+  (`"min_hz": 56`, `"min_hz": 46.666666666667`),
+  (`"max_hz": 63`, `"max_hz": 52.5`),
+  (`"settled_min_hz": 58.5`, `"settled_min_hz": 48.75`),
+  (`"settled_max_hz": 61.5`, `"settled_max_hz": 51.25`),
+  (`"below_hz": 59`, `"below_hz": 49.166666666667`),
+  (`"below_hz": 58`, `"below_hz": 48.333333333333`),
+]
+
 // The small mill's file, with the first text of each pair replaced by the second.
 pub fn varied_text(edits: [(Str, Str)]) -> Text {
   var text: Text = small_mill
