@@ -25,6 +25,10 @@
   frequency nearest to nominal in the ones that it fails.
 - Relays read the frequency once a step. Delays, breaker times, the trip time and the duration are
   rounded up to whole steps.
+- `settled_for_ms` isn't rounded. Every reading in that time has to be in the band, including one
+  that is exactly that long before the end.
+- A study is refused unless its generator trip comes before that time, both as the times are entered
+  and as they are rounded.
 - A reading exactly at a relay's setting isn't below it, and one exactly at a limit is within it.
 - A relay resets at once when the frequency recovers. Once it has tripped, its breakers open anyway.
 - A stage with no loads is out of service, and isn't in the timeline.

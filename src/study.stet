@@ -3,6 +3,7 @@ import json { Json }
 import scan
 import ./equipment { Amount, Boiler, Generator, Limits, Load, Megawatts, Milliseconds, Name }
 import ./equipment { Positive, Stage }
+import ./relay
 import ./shedding { Table }
 
 pub data Invalid { message: Text }
@@ -68,8 +69,9 @@ pub type Study {
   // The engineer's tables carry the study's own essential marks.
   claim every named in @tables { named.table.is_for(@loads) }
 
-  // A run that doesn't collapse lasts until its generator has tripped.
-  claim @generator_trip_ms < @duration_ms
+  // A run's last `settled_for_ms` comes after its generator has tripped, in whole steps too.
+  claim @generator_trip_ms.ceil_div(@step_ms) * @step_ms + @limits.settled_for_ms
+    < @duration_ms.ceil_div(@step_ms) * @step_ms
 
 pub fn parse(text: Str) -> Study {
   // The essential marks, the relays' settings and the limits are those in the file.
@@ -147,6 +149,15 @@ fn check_times(file: StudyFile) {
   check(
     file.generator_trip_ms + file.limits.settled_for_ms < file.duration_ms,
     "duration_ms must be more than generator_trip_ms plus settled_for_ms",
+  )
+
+  // Otherwise a trip could be rounded up to the last step, and be survived without being simulated.
+  trip_ms = relay.steps_for(file.generator_trip_ms, file.step_ms) * file.step_ms
+  end_ms = relay.steps_for(file.duration_ms, file.step_ms) * file.step_ms
+  check(
+    trip_ms + file.limits.settled_for_ms < end_ms,
+    "generator_trip_ms is rounded up to {trip_ms}, so duration_ms must be more than that plus "
+      + "settled_for_ms",
   )
 
   for generator in file.generators {

@@ -66,6 +66,14 @@ test "limits and times have to make sense together" {
     == `case "crush": the boiler responds in 10.8 ms, and step_ms must be at most a quarter of that`
 }
 
+test "a generator's trip can't be rounded up to the end of the run" {
+  limits = `"limits": {"settled_for_ms": 0, `
+  expect refusal(`"limits": {`, `"generator_trip_ms": 19995, ` + limits) == "accepted"
+  expect refusal(`"limits": {`, `"generator_trip_ms": 19996, ` + limits)
+    == "generator_trip_ms is rounded up to 20000, so duration_ms must be more than that plus "
+      + "settled_for_ms"
+}
+
 test "weights whose total could overflow are refused" {
   huge = List.filled_by(4000, at => {
     "\{\"name\": \"{at}\", \"mw\": 1000000, \"weight\": 1000000, \"essential\": false},"
