@@ -94,3 +94,9 @@ test "the safety valves hold the pressure after a large load is lost" {
 
   expect highest_bar == 66.0
 }
+
+test "pressure above the setpoint isn't counted on to last" {
+  var plant = start([(`"A": 6, "B": 4`, `"A": 10, "B": 8`)])
+  plant.wait(10_000)
+  expect plant.bar > 60.05 and plant.lowest_bar_ahead() == 60.0
+}

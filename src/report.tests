@@ -58,3 +58,25 @@ test "a timeline gives the tie's power and a shed load's by the case's load_mw" 
   text = installed_report([(`"B": 4}`, "\"B\": 4}, \"load_mw\": \{\"mill\": {mw}}")])
   expect text.count("grid lost {tie}\n") == 3 and text.contains("first sheds mill, {mw} MW\n")
 }
+
+test "a timeline has a late trip at its rounded time, and a relay that resets" {
+  text = installed_report([
+    ("20000", `20000, "generator_trip_ms": 5001`),
+    (`"below_hz": 58, "delay_ms": 150`, `"below_hz": 59.6, "delay_ms": 3000`),
+  ])
+  expect text.contains(" 5.005 s  B trips\n")
+
+  // With both generators, the dip below 59.6 Hz is shorter than the delay.
+  (alone, _) = text.cut_text("Timeline: crush, A trips")
+  expect alone.contains("relay second resets") and not alone.contains("relay second trips")
+}
+
+test describe {
+  :steam_lost(1500)    => "steam pressure lost at 1.500 s"
+  :underfrequency(250) => "underfrequency at 0.250 s"
+  :overfrequency(250)  => "overfrequency at 0.250 s"
+  :unsettled           => "frequency hasn't settled in the band"
+  :steam_running_out   => "steam is running out"
+  :drifting            => "frequency is drifting out of the band"
+  :still_shedding      => "a stage is still timing at the end"
+}

@@ -10,6 +10,12 @@ fn outcome(edits: [(Str, Str)], tripped: Size? = none) -> Outcome {
   simulate(mill, Scenario { case: 0, tripped }, mill.tables[0].table)
 }
 
+fn trouble_at_start(edits: [(Str, Str)]) -> Failure? {
+  mill = varied(edits)
+  protection = Protection(mill.stages, mill.tables[0].table, mill.step_ms)
+  trouble_ahead(mill.limits, Plant(mill, mill.cases[0]), protection)
+}
+
 test "a small deficit is survived without shedding" {
   ran = outcome([])
   expect ran.survives() and ran.disruption == 0 and ran.protection.relay_events.is_empty()
@@ -74,6 +80,10 @@ test "a boiler that can never catch up fails, while the pressure is still good" 
   expect ran.watch.lowest_bar > 59.0 and ran.failures == [:steam_running_out]
 }
 
+test "a case's own boiler limit takes the place of the boiler's" {
+  expect outcome([("36}", `36, "boiler_max_t_per_h": 95}`)]).failures == [:steam_running_out]
+}
+
 test "a pressure that will cross the limit after the run fails" {
   slow_boiler = [(`bar": 1000`, `bar": 100`), (`lag_s": 20`, `lag_s": 600`)]
   expect outcome(slow_boiler + [(`"min_bar": 50`, `"min_bar": 58`)]).failures
@@ -85,6 +95,23 @@ test "a pressure that will cross the limit after the run fails" {
 test "a deficit that is too small to show within the run fails" {
   ran = outcome([(`{"A": 6, "B": 4}`, `{"A": 10}`), (`"mw": 4`, `"mw": 2.01`)])
   expect ran.watch.latest.hz > 59.8 and ran.failures == [:drifting]
+}
+
+test "the balance ahead has to be inside the settled band, and not just the trip limits" {
+  // The droop lines meet the load at 59.71 Hz when it imports, and at 60.88 Hz when it exports.
+  exporting = (`"A": 6, "B": 4`, `"A": 10, "B": 8`)
+  expect trouble_at_start([("58.5", "59.7")]) is none
+  expect trouble_at_start([("58.5", "59.72")]) == :drifting
+  expect trouble_at_start([exporting, ("61.5", "60.89")]) is none
+  expect trouble_at_start([exporting, ("61.5", "60.87")]) == :drifting
+}
+
+test "the balance ahead is judged at the pressure that is still to come" {
+  // A needs 59.4 bar to make 9.9 MW. The slow boiler will sag by 4.5 * 600 / 3600 = 0.75 bar.
+  nearly_full = [(`{"A": 6, "B": 4}`, `{"A": 9}`), (`"mw": 4`, `"mw": 1.9`)]
+  expect outcome(nearly_full).survives()
+  ran = outcome(nearly_full + [(`lag_s": 20`, `lag_s": 600`)])
+  expect ran.watch.lowest_bar > 59.9 and ran.failures == [:drifting]
 }
 
 test "a run that ends while a relay is timing fails" {

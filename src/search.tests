@@ -62,3 +62,13 @@ test "if every load is essential, the only table is the empty one" {
   findings = explore(varied([no_shedding, ("false", "true")]), 100)
   expect findings.is_exhaustive and findings.tested == 1 and findings.trials[0].failed == 2
 }
+
+test "with no stages, the only table is the empty one" {
+  mill = varied([
+    (`{"first": ["mill"], "second": ["shredder", "irrigation"]}`, `{}`),
+    (`{"name": "first", "below_hz": 59, "delay_ms": 100, "breaker_ms": 50},`, ""),
+    (`{"name": "second", "below_hz": 58, "delay_ms": 150, "breaker_ms": 50}`, ""),
+  ])
+  findings = explore(mill, 100)
+  expect findings.is_exhaustive and findings.tested == 1 and findings.trials[0].failed == 2
+}

@@ -12,6 +12,14 @@ test "a case lines up with the generators and the loads" {
   expect mill.cases[0].boiler_max_t_per_h == 200.0
 }
 
+test "the defaults are those in the README" {
+  mill = varied([(`"duration_ms": 20000,`, ""), (`, "speed_exponent": 0`, "")])
+  expect mill.nominal_hz == 60.0 and mill.duration_ms == 30_000 and mill.step_ms == 5
+  expect mill.generator_trip_ms == 0 and mill.limits.settled_for_ms == 2000
+  load = mill.loads[0]
+  expect load.weight == 1 and load.inertia_s == 0.0 and load.speed_exponent == 1
+}
+
 test "a mistake in a value is reported with its line" {
   expect refusal(`"inertia_s": 4`, `"inertia_s": 0`)
     == "line 8: generators[0].inertia_s: must be from 0.001 to 1000000"
