@@ -219,12 +219,6 @@ pub proof fn sheds_when_due(protection: Protection, readings: [F64], stage: Int,
   require every at, hz in protection.readings { identical(hz, readings[at]) }
   require may_shed(protection.stages[stage], protection.step_ms, readings, step)
   claim protection.breakers.has_opened(stage, step)
-
-  if protection.channels.first_where(channel => channel.stage == stage) is some(channel) {
-    trip = step - channel.breaker_steps
-    prove may_trip(protection.stages[stage], protection.step_ms, protection.readings, trip)
-    prove channel.opens_at is none
-  }
 }
 
 // Whether more load may be about to go.

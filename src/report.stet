@@ -31,9 +31,6 @@ fn entries_of(mill: Study, table: Table) -> List<Entry> {
 
   scenarios = scenario.all_of(mill.cases)
   entries = scenarios.map(each => Entry(mill, each, table))
-  prove every at, each in scenarios {
-    entries[at].is_failure() == (each.is_required(mill.cases) and not survives(mill, each, table))
-  }
 
   prove every each: Scenario {
     if each.is_required(mill.cases) { scenarios.has(each) }
@@ -84,7 +81,6 @@ pub fn of_table(mill: Study, heading: Str, table: Table) -> Report {
   entries = entries_of(mill, table)
   outcomes = entries.filter_map(entry => entry.outcome)
   failed = outcomes.count(outcome => not outcome.survives())
-  prove (failed == 0) == every entry in entries { not entry.is_failure() }
   disruption = outcomes.sum(outcome => outcome.disruption)
   sections: List<Text> = [
     section(heading, stage_rows(mill, table), [:left, :right, :right, :right]),

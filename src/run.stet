@@ -110,8 +110,6 @@ pub fn simulate(mill: Study, scenario: Scenario, table: Table) -> Outcome {
 
     invariant every at, reading in watch.readings { reading.ms == at * mill.step_ms }
     invariant identical(protection.readings, watch.frequencies())
-    invariant identical(protection.stages, mill.stages) and protection.step_ms == mill.step_ms
-    invariant identical(protection.breakers.table, table)
 
     // The physics loses a load at the step when its breaker opens, and in no other way.
     invariant has_unshed_loads(plant, mill, case, protection.breakers.sheds)

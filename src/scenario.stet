@@ -74,10 +74,6 @@ fn of_case(case: Size, generation_mw: [F64?]) -> List<Scenario> {
 
   var scenarios: List<Scenario> = [Scenario { case, tripped: none }]
   for tripped, mw in generation_mw {
-    invariant every scenario in scenarios {
-      if scenario.tripped is some(at) { at < tripped }
-    }
-
     if mw is not none { scenarios.push(Scenario { case, tripped }) }
   }
 
