@@ -9,13 +9,15 @@
   every case.
 
 ## Rules that must always hold
-1. A relay trips only after the frequency has stayed below its setting for its whole delay.
+1. A relay trips only after the frequency has stayed below its setting for its whole delay. Its
+   stage's loads go one breaker time later.
 2. No load is shed twice.
 3. A load that I marked essential is never in a shedding table, and is never shed.
 4. A scenario that loses steam pressure fails, even if the frequency recovers.
 5. The table that I'm given survives every scenario, and no tested table that survives is less
    disruptive. If none survives, I'm told so.
 6. Every operating case is tried alone, and with the trip of each generator that runs in it.
+7. A report's exit code is 0 only if its table survives every scenario but the blackouts.
 
 ## Other rules
 - The search chooses which loads go on which stage. It never changes a stage's settings.

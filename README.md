@@ -67,21 +67,38 @@ It leaves out voltage, motor stalling, drum level and the exhaust steam header, 
 doesn't change the process steam. Use it to screen tables, ahead of a full protection study.
 
 ## What is proved, and what is tested
-Proved, for every input:
-- A relay trips exactly when every reading over its whole delay has been below its setting. The
-  delay is never rounded down.
-- No load is shed twice in a run, or by any stage but its own.
-- A table never lists, and a run never sheds, a load that was essential when the table was made.
-- A run that survives has a reading for every step to its end, and none is below `min_bar` or outside
-  `min_hz` to `max_hz`.
-- The list of scenarios has every case alone, and with the trip of each of its running generators.
-- A table is scored as surviving exactly when it survives each scenario that it's given. If any
-  tested table is scored so, the chosen one is too, and none of them has a lower disruption score.
+Proved, for every study:
+- **Relays.** In a run, a relay trips only after every reading of that run's frequency over its own
+  stage's delay has been below that stage's setting. The stage's loads go one breaker time after that
+  first happens, no sooner and no later, unless the run has ended. Both times are rounded up to whole
+  steps. No load is shed twice, or by any stage but its own.
+- **Essential loads.** A load that the study file marks essential is in no table that is read,
+  searched, run or handed to the report, and no run sheds it.
+- **What is connected.** The model disconnects a load when its breaker opens, and the scenario's
+  generator at the trip time, and nothing else. The trip comes before the last `settled_for_ms`.
+- **Surviving.** A run that survives has a reading for every step to its end. None is below `min_bar`
+  or outside `min_hz` to `max_hz`, and none in the last `settled_for_ms` is outside the settled band.
+- **Extremes.** A run's lowest and highest frequency and lowest pressure are those of its readings.
+- **Scores.** Each tested table is run once on every case alone, and once with the trip of each
+  running generator, except a trip that leaves no generator running. Its score is how many of those
+  runs fail, and the megawatts that they shed, as in each case, times the weights.
+- **The choice.** If any tested table survives, the chosen one does, and no tested survivor has a
+  lower disruption. No tested table fails fewer scenarios. Your own tables are always among those
+  that a search tests, and the report describes the chosen one.
+- **The exit code.** Once the report is printed, the code is 0 if the table that it describes
+  survives all those scenarios, and 1 if it doesn't. A study that is refused gives 2.
+
+The proofs are about commands that finish, so they don't rule out a crash. Indexes and sums that the
+compiler couldn't prove safe are checked as the command runs.
 
 Only tested:
-- The physics, against results worked out by hand, and to 0.01 Hz and 0.01 bar against a separate
-  Runge-Kutta model of a small mill. It hasn't been compared with records from a real one.
-- Reading the file, passing its settings and essential marks to the relays and tables, taking the
-  readings, setting blackouts aside, adding up disruption, and printing the report.
-- Breaker times, settling, and the checks for trouble after the end of a run.
-- That a search with enough budget tests every table. One that is cut short may miss a better table.
+- The physics, and taking the readings from it: against results worked out by hand, and to 0.01 Hz
+  and 0.01 bar against a separate Runge-Kutta model of a small mill, at 50 and 60 Hz and with a
+  case's `load_mw`. It hasn't been compared with records from a real mill.
+- Turning the file's cases and tables into the study's, passing on its times, `nominal_hz`, boiler
+  and generators, the defaults, and which files are accepted.
+- That a run fails only for a good reason, which reason is given, and the checks for trouble after
+  the end of a run.
+- The report's text: its names, numbers, verdict lines and timelines.
+- How ties between tables are broken, and that a search with enough budget tests every table. One
+  that is cut short may miss a better table.
