@@ -119,6 +119,61 @@ test "a run that ends while a relay is timing fails" {
   expect ran.failures == [:still_shedding]
 }
 
+test "a generator trip whose dip comes after the end fails" {
+  late_trip = [
+    no_shedding,
+    (`"A": 6, "B": 4`, `"A": 3, "B": 6`),
+    (`"mw": 4`, `"mw": 1`),
+    (`"min_hz": 56`, `"settled_for_ms": 0, "min_hz": 58`),
+    ("20000", `20000, "generator_trip_ms": 19995`),
+  ]
+  expect outcome(late_trip + [("20000", "30000")], trip_b).failures == [:underfrequency(20_680)]
+  expect outcome(late_trip, trip_b).failures == [:drifting]
+}
+
+test "governors that hunt more and more fail, while the swings are still small" {
+  hunting = [
+    no_shedding,
+    (`"A": 6, "B": 4`, `"A": 5, "B": 3.9`),
+    (`"mw": 4`, `"mw": 1`),
+    (`0.2, "turbine_lag_s": 0.3`, `1.5, "turbine_lag_s": 1.5`),
+    (`0.25, "turbine_lag_s": 0.4`, `1.5, "turbine_lag_s": 1.5`),
+  ]
+  expect outcome(hunting + [("20000", "70000")]).failures == [:overfrequency(60_895)]
+  expect outcome(hunting).failures == [:drifting]
+}
+
+test "a boiler that is too small fails, though the valves have swung back as the run ends" {
+  short_of_steam = [
+    small_drum,
+    (`"max_t_per_h": 200`, `"max_t_per_h": 99`),
+    (`"min_bar": 50`, `"min_bar": 58`),
+  ]
+  expect outcome(short_of_steam + [("20000", "60000")]).failures == [:steam_lost(50_395)]
+  expect outcome(short_of_steam + [("20000", "2500")]).failures == [:steam_running_out]
+}
+
+test "a pressure that will undershoot its limit on the way back down fails" {
+  exporting = [
+    small_drum,
+    (`"A": 6, "B": 4`, `"A": 10, "B": 8`),
+    (`"min_bar": 50`, `"min_bar": 59.9`),
+  ]
+  expect outcome(exporting + [("20000", "170000")], trip_b).failures == [:steam_lost(162_825)]
+  expect outcome(exporting, trip_b).failures == [:steam_running_out]
+}
+
+test "a load that is about to be shed isn't passed as undisturbed" {
+  creeping = [
+    (`{"A": 6, "B": 4}`, `{"A": 10}`),
+    (`"mw": 4`, `"mw": 2.18`),
+    (`exponent": 0`, `exponent": 1`),
+  ]
+  longer = outcome(creeping + [("20000", "60000")])
+  expect longer.survives() and longer.disruption == 15
+  expect not outcome(creeping).survives()
+}
+
 test "a 50 Hz mill does what the 60 Hz one does, at five sixths of the frequency" {
   tripped: Size? = each(none, 0, 1)
   edits: List<(Str, Str)> = each([], [no_shedding])
