@@ -225,3 +225,55 @@ test "a survivor still has its steam and its generators ten minutes later" (
   watch = simulate(long, scenario, long.tables[0].table).watch
   expect watch.steam_lost_ms is none and watch.collapse is none
 }
+
+table Ending      | duration_ms: Int | trip_ms: Int | settled_for_ms: Int {
+  usual           | 20_000           | 0            | 2000
+  early           | 2500             | 0            | 2000
+  soon_after_trip | 20_000           | 17_500       | 2000
+  just_after_trip | 20_000           | 19_950       | 0
+}
+
+type Pumps = Int where 0 <= it <= 4
+type LagTenths = Int where 2 <= it <= 20
+type MarginTenths = Int where 1 <= it <= 30
+
+test "ten more minutes would add nothing to a survivor's verdict or its relays' timeline" (
+  a: Tenths,
+  b: Tenths,
+  pumps_mw: Pumps,
+  exponent: equipment.SpeedExponent,
+  lag: LagTenths,
+  storage: Storage,
+  headroom: Headroom,
+  margin: MarginTenths,
+) {
+  set_time_limit(120s)
+  steam = 36.0 + 0.5 * F64(a) + 0.6 * F64(b) + F64(headroom)
+  lag_s = F64(lag) / 10.0
+  min_bar = 60.0 - F64(margin) / 10.0
+  trips: List<Size?> = [none, 0, 1]
+  for ending in Ending.all {
+    text = samples.varied_text([
+      (`"A": 6, "B": 4`, "\"A\": {F64(a) / 10.0}, \"B\": {F64(b) / 10.0}"),
+      (`"mw": 4`, "\"mw\": {pumps_mw}"),
+      (`exponent": 0`, "exponent\": {exponent}"),
+      (`0.2, "turbine_lag_s": 0.3`, "{lag_s}, \"turbine_lag_s\": {lag_s}"),
+      (`"governor_lag_s": 0.25`, `"governor_lag_s": 0.2`),
+      (`bar": 1000`, "bar\": {storage}"),
+      (`"max_t_per_h": 200`, "\"max_t_per_h\": {steam.to_fixed(2)}"),
+      (`"min_bar": 50`, "\"min_bar\": {min_bar}, \"settled_for_ms\": {ending.settled_for_ms}"),
+      ("20000,", "DURATION, \"step_ms\": 50, \"generator_trip_ms\": {ending.trip_ms},"),
+    ])
+    short = study.parse(text.replace("DURATION", "{ending.duration_ms}"))
+    long = study.parse(text.replace("DURATION", "{ending.duration_ms + 600_000}"))
+    for tripped in trips {
+      ran = simulate(short, Scenario { case: 0, tripped }, short.tables[0].table)
+      if not ran.survives() { continue }
+
+      later = simulate(long, Scenario { case: 0, tripped }, long.tables[0].table)
+      expect later.watch.steam_lost_ms is none and later.watch.collapse is none
+      expect later.watch.last_unsettled_ms == ran.watch.last_unsettled_ms
+      expect later.protection.relay_events == ran.protection.relay_events
+    }
+  }
+}
