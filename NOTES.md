@@ -34,6 +34,8 @@
 - A reading exactly at a relay's setting isn't below it, and one exactly at a limit is within it.
 - A relay resets at once when the frequency recovers. Once it has tripped, its breakers open anyway.
 - A stage with no loads is out of service, and isn't in the timeline.
+- The ten minutes after a run are stepped at the longest `step_ms` that the study would accept, so a
+  swing that comes within about 0.01 Hz of a limit there may be judged either way.
 - A run ends when the generators trip on frequency, but goes on after steam pressure is lost.
 - A generator that a case lists at 0 MW is running. A load at 0 MW is stopped, and adds no inertia.
 - A study is refused if it has an unknown or repeated field or name, a table with an essential or

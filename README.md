@@ -47,8 +47,12 @@ required unless a default is shown in brackets. Each item of a list also has a `
 A scenario fails if the pressure ever falls below `min_bar`, if the frequency ever leaves `min_hz` to
 `max_hz`, or if it isn't in the settled band for the last `settled_for_ms`. It also fails if it ends
 while heading for trouble: the boiler can't catch up before `min_bar`, the generators can't balance
-the load inside the band, or a stage is still timing. Those estimates are cautious, and a longer
-`duration_ms` may clear one.
+the load inside the band, or a stage is still timing. Those are estimates, which can fail a mill
+that would have held, so a longer `duration_ms` may clear one or raise one.
+
+A scenario that passes all that is followed for ten more minutes, which aren't in the extremes or the
+timeline. It fails if, in that time, the pressure falls below `min_bar`, the frequency leaves the
+settled band or another stage picks up, or if the mill then draws more steam than the boiler can make.
 
 The trip of a case's only generator is shown as a blackout, and isn't held against any table.
 

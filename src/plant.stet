@@ -1,7 +1,7 @@
 // The physics of the island: one bus, on which every rotor turns together, and one steam header.
 // Speed is a fraction of nominal. Powers are in MW, and steam flows in t/h.
 import ./equipment { Boiler, Generator, SpeedExponent }
-import ./study { Case, Study }
+import ./study { Case, Step, Study }
 
 // A generator that is running.
 data Unit {
@@ -120,6 +120,16 @@ pub fn Plant.new(mill: Study, case: Case) -> Plant {
   plant.made_t_per_h = plant.drawn_t_per_h()
   plant.add_up()
   plant
+}
+
+// Goes on from the same state in steps of another length. `generators` are the study's.
+pub fn Plant.set_step(edit self, generators: [Generator], step_ms: Step) {
+  @step_s = F64(step_ms) / 1000.0
+  @firing_share = lag_share(@boiler.firing_lag_s, @step_s)
+  for edit unit in @units {
+    unit.governor_share = lag_share(generators[unit.position].governor_lag_s, @step_s)
+    unit.turbine_share = lag_share(generators[unit.position].turbine_lag_s, @step_s)
+  }
 }
 
 fn Plant.add_up(edit self) {

@@ -225,3 +225,8 @@ pub proof fn sheds_when_due(protection: Protection, readings: [F64], stage: Int,
 pub fn Protection.is_busy(self) -> Bool {
   @channels.any(channel => channel.relay.is_timing() or channel.opens_at is not none)
 }
+
+// Whether this frequency is below the setting of a stage that still has its loads to shed.
+pub fn Protection.would_pick_up(self, hz: F64) -> Bool {
+  @channels.any(channel => not channel.relay.has_tripped and hz < channel.relay.below_hz)
+}

@@ -79,4 +79,5 @@ test describe {
   :steam_running_out   => "steam is running out"
   :drifting            => "frequency is drifting out of the band"
   :still_shedding      => "a stage is still timing at the end"
+  :about_to_shed       => "a stage will pick up after the end"
 }

@@ -8,6 +8,9 @@ import ./shedding { Table }
 import ./study { Case, Study }
 import ./watch { Reading, Watch }
 
+// How long the physics is followed past the end of a run that would otherwise survive.
+const run_on_ms = 600_000
+
 pub type Failure =
   | steam_lost(ms: Int)
   | underfrequency(ms: Int)
@@ -16,6 +19,7 @@ pub type Failure =
   | steam_running_out
   | drifting
   | still_shedding
+  | about_to_shed
 
 pub data Outcome {
   watch: Watch,
@@ -156,7 +160,7 @@ pub fn simulate(mill: Study, scenario: Scenario, table: Table) -> Outcome {
   shed_mw: Thousandths = sheds.sum(shed => case.load_mw[shed.load])
   disruption: Thousandths =
     sheds.sum(shed => case.load_mw[shed.load] * mill.loads[shed.load].weight)
-  failures = judge(watch, plant, protection)
+  failures = judge(mill, watch, plant, protection)
 
   // For the steps after a collapse, the frequency counts as zero.
   steps_left = last_step - watch.latest.ms / mill.step_ms
@@ -164,7 +168,7 @@ pub fn simulate(mill: Study, scenario: Scenario, table: Table) -> Outcome {
   Outcome { watch, protection, failures, shed_mw, disruption, strain }
 }
 
-fn judge(watch: Watch, plant: Plant, protection: Protection) -> List<Failure> {
+fn judge(mill: Study, watch: Watch, plant: Plant, protection: Protection) -> List<Failure> {
   claim if result.is_empty() { watch.steam_lost_ms is none and watch.collapse is none }
   claim if result.is_empty() { watch.has_settled() }
 
@@ -181,6 +185,10 @@ fn judge(watch: Watch, plant: Plant, protection: Protection) -> List<Failure> {
     failures.push(failure)
   }
 
+  if failures.is_empty() and run_on(mill, plant, protection) is some(failure) {
+    failures.push(failure)
+  }
+
   failures
 }
 
@@ -191,4 +199,23 @@ fn trouble_ahead(limits: Limits, plant: Plant, protection: Protection) -> Failur
   if not plant.can_balance(limits.settled_min_hz, limits.settled_max_hz, bar) { return :drifting }
   if protection.is_busy() { return :still_shedding }
   none
+}
+
+// The estimates above take the plant to be near rest, and miss a dip, a swing or an undershoot that
+// is still to come. So this goes on stepping it, and returns the first trouble that it meets. It
+// takes the longest steps that it may, since a search does this for most of its runs.
+fn run_on(mill: Study, take at_end: Plant, protection: Protection) -> Failure? {
+  limits = mill.limits
+  step_ms = mill.longest_step_ms()
+  var plant = at_end
+  plant.set_step(mill.generators, step_ms)
+  for _ in 0..relay.steps_for(run_on_ms, step_ms) {
+    plant.step()
+    if not (plant.bar >= limits.min_bar) { return :steam_running_out }
+    if not (limits.settled_min_hz <= plant.hz() <= limits.settled_max_hz) { return :drifting }
+    if protection.would_pick_up(plant.hz()) { return :about_to_shed }
+  }
+
+  // A large drum can hide a boiler that is too small for longer than that.
+  if plant.lowest_bar_ahead() is none { :steam_running_out } else { none }
 }

@@ -151,6 +151,10 @@ test "a boiler that is too small fails, though the valves have swung back as the
   ]
   expect outcome(short_of_steam + [("20000", "60000")]).failures == [:steam_lost(50_395)]
   expect outcome(short_of_steam + [("20000", "2500")]).failures == [:steam_running_out]
+
+  // With this drum, the pressure lasts for over an hour.
+  large_drum = (`bar": 30`, `bar": 1000`)
+  expect outcome(short_of_steam + [large_drum, ("20000", "2500")]).failures == [:steam_running_out]
 }
 
 test "a pressure that will undershoot its limit on the way back down fails" {
@@ -171,7 +175,15 @@ test "a load that is about to be shed isn't passed as undisturbed" {
   ]
   longer = outcome(creeping + [("20000", "60000")])
   expect longer.survives() and longer.disruption == 15
-  expect not outcome(creeping).survives()
+  expect outcome(creeping).failures == [:about_to_shed]
+}
+
+test "a stage that has tripped, or has no loads, isn't about to shed" {
+  high_stage = (`"below_hz": 59`, `"below_hz": 59.9`)
+  tripped = outcome([high_stage], trip_b)
+  expect tripped.watch.latest.hz < 59.9 and tripped.survives()
+  unused = outcome([high_stage, no_shedding])
+  expect unused.watch.latest.hz < 59.9 and unused.survives()
 }
 
 test "a 50 Hz mill does what the 60 Hz one does, at five sixths of the frequency" {

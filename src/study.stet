@@ -8,7 +8,8 @@ import ./shedding { Table }
 
 pub data Invalid { message: Text }
 
-pub type Step = Int where 1 <= it <= 100
+const max_step_ms = 100
+pub type Step = Int where 1 <= it <= max_step_ms
 
 data StudyFile is Json {
   nominal_hz: Positive = 60.0,
@@ -166,10 +167,23 @@ fn check_times(file: StudyFile) {
 }
 
 // A longer step would print numbers that come from the method and not from the mill.
+fn step_limit_ms(response_s: F64) -> Int {
+  ((response_s * 1000.0 + equipment.rounding) / 4.0).floor().to_int_clamped(0, max_step_ms)
+}
+
+// The longest `step_ms` with which this study would have been accepted.
+pub fn Study.longest_step_ms(self) -> Step {
+  responses = @generators.map(generator => generator.fastest_response_s())
+    + @cases.map(case => @boiler.fastest_response_s(case.boiler_max_t_per_h))
+  limit =
+    responses.map(response_s => step_limit_ms(response_s)).min() else panic("a study has a case")
+  Step(limit)
+}
+
 fn check_step(file: StudyFile, part: Str, response_s: F64) {
   response_ms = response_s * 1000.0
   check(
-    4.0 * F64(file.step_ms) <= response_ms + equipment.rounding,
+    file.step_ms <= step_limit_ms(response_s),
     "{part} responds in {response_ms.to_fixed(1)} ms, and step_ms must be at most a quarter of that",
   )
 }

@@ -74,6 +74,20 @@ test "limits and times have to make sense together" {
     == `case "crush": the boiler responds in 10.8 ms, and step_ms must be at most a quarter of that`
 }
 
+test "the longest step is the last that is accepted" {
+  (from, to, longest_ms) = each(
+    (`"inertia_s": 3`, `"inertia_s": 3`, 50),
+    (`"inertia_s": 3`, `"inertia_s": 1`, 31),
+    (`"turbine_lag_s": 0.4`, `"turbine_lag_s": 0.09`, 22),
+    (`"firing_lag_s": 20`, `"firing_lag_s": 0.1`, 25),
+    (`bar": 1000`, `bar": 0.05`, 13),
+  )
+  expect varied([(from, to)]).longest_step_ms() == longest_ms
+  expect varied([(from, to), ("20000", "20000, \"step_ms\": {longest_ms}")]).step_ms == longest_ms
+  too_long = "20000, \"step_ms\": {longest_ms + 1}"
+  expect varied([(from, to), ("20000", too_long)]) fails Invalid { .. }
+}
+
 test "a generator's trip can't be rounded up to the end of the run" {
   limits = `"limits": {"settled_for_ms": 0, `
   expect refusal(`"limits": {`, `"generator_trip_ms": 19995, ` + limits) == "accepted"
