@@ -52,6 +52,17 @@ pub spec fn Case.lines_up_with(self, generators: [Generator], loads: [Load]) -> 
   @generation_mw.size == generators.size and @load_mw.size == loads.size
 }
 
+spec fn Case.is_as_entered(self, file: StudyFile, entry: CaseEntry) -> Bool {
+  @lines_up_with(file.generators, file.loads)
+    and @name == entry.name
+    and identical(@process_steam_t_per_h, entry.process_steam_t_per_h)
+    and identical(@boiler_max_t_per_h, entry.boiler_max_t_per_h else file.boiler.max_t_per_h)
+    and (every at, generator in file.generators {
+      identical(@generation_mw[at], entry.generation_mw.get(generator.name))
+    })
+    and every at, load in file.loads { @load_mw[at] == (entry.load_mw.get(load.name) else load.mw) }
+}
+
 pub type Study {
   pub readonly nominal_hz: Positive,
   pub readonly duration_ms: Milliseconds,
@@ -81,6 +92,27 @@ pub fn parse(text: Str) -> Study {
       identical(result.loads, file.loads)
         and identical(result.stages, file.stages)
         and identical(result.limits, file.limits)
+    }
+  }
+
+  // So are the times, the nominal frequency, the boiler and the generators.
+  claim if succeeds {
+    if json.decode_strict<StudyFile>(text) returns file {
+      result.duration_ms == file.duration_ms
+        and result.step_ms == file.step_ms
+        and result.generator_trip_ms == file.generator_trip_ms
+        and identical(result.nominal_hz, file.nominal_hz)
+        and identical(result.boiler, file.boiler)
+        and identical(result.generators, file.generators)
+    }
+  }
+
+  // No case or table is left out, and each case has the numbers that were entered for it.
+  claim if succeeds {
+    if json.decode_strict<StudyFile>(text) returns file {
+      result.tables.size == file.tables.size
+        and result.cases.size == file.cases.size
+        and every at, entry in file.cases { result.cases[at].is_as_entered(file, entry) }
     }
   }
 
@@ -202,7 +234,7 @@ fn check_total_disruption(loads: [Load], cases: [Case]) {
 }
 
 fn resolve_case(file: StudyFile, entry: CaseEntry) -> Case {
-  claim if succeeds { result.lines_up_with(file.generators, file.loads) }
+  claim if succeeds { result.is_as_entered(file, entry) }
 
   place = "case \"{entry.name}\""
   check(not entry.generation_mw.is_empty(), "{place}: no generator is running")
