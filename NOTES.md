@@ -4,9 +4,19 @@
 - **What is "least disruptive"?** SPEC.md doesn't say. Here it is the megawatts that a table really
   sheds, each times its load's weight, added up over all scenarios.
 - **Should the trip of a case's only generator count?** No table can survive it, so counting it
-  would leave such a mill with no answer. It is reported as a blackout, and left out of the choice.
+  would leave such a mill with no answer. It is reported as a blackout, and left out of the choice and
+  the exit code, so a mill with a blackout can exit with 0.
 - **One table, or one for each case?** Relays have one set of settings, so one table has to survive
   every case.
+- **Should an estimate of trouble after the end fail a scenario?** It does, and can be a false alarm.
+  With the example's `boiler_max_t_per_h` at 156, no table survives, as "steam is running out". Yet a
+  day's run levels off at 63.6 bar, against a limit of 58, because the process then gets less steam.
+  The alternative is to fail only what is simulated, which would miss a loss after ten minutes.
+- **Is ten minutes past the end long enough?** A slow boiler can undershoot later than that, which
+  matters if `min_bar` is close to the setpoint. Only a longer `duration_ms` shows it.
+- **Should a step that is long beside the relays' times be refused?** It is accepted, and makes the
+  relays late. At 50 ms, a lowest frequency can be 0.2 Hz too low, which can trip one more stage and
+  pass a scenario that fails at 1 ms. A limit would refuse some studies that are accepted now.
 
 ## Rules that must always hold
 1. A relay trips only after the frequency has stayed below its setting for its whole delay. Its
@@ -37,6 +47,7 @@
 - The ten minutes after a run are stepped at the longest `step_ms` that the study would accept, so a
   swing that comes within about 0.01 Hz of a limit there may be judged either way.
 - A run ends when the generators trip on frequency, but goes on after steam pressure is lost.
+- A case's `boiler_max_t_per_h` takes the place of the boiler's `max_t_per_h`, even if it is higher.
 - A generator that a case lists at 0 MW is running. A load at 0 MW is stopped, and adds no inertia.
 - A study is refused if it has an unknown or repeated field or name, a table with an essential or
   repeated load, a case that the generators or the boiler couldn't hold before the grid is lost, or a

@@ -26,7 +26,8 @@ The first search begins:
     This table survives 6 of 6 scenarios, with a disruption of 68.600.
 
 *Disruption* is the megawatts shed, each times its load's weight, added up over the scenarios. The
-exit code is 0 if the printed table survives, 1 if it doesn't, and 2 for a mistake in the input.
+exit code is 0 if the printed table survives, 1 if it doesn't, and 2 for a mistake in the input or a
+report that couldn't be written.
 
 ## The study file
 Start from a copy of [examples/mill.json](examples/mill.json), whose numbers are made up. A field is
@@ -72,6 +73,8 @@ doesn't change the process steam. Use it to screen tables, ahead of a full prote
 
 ## What is proved, and what is tested
 Proved, for every study:
+- **Reading.** A study that is accepted has every case in the file, each with the numbers entered for
+  it, and the file's times, `nominal_hz`, limits, boiler, generators, loads and stages.
 - **Relays.** In a run, a relay trips only after every reading of that run's frequency over its own
   stage's delay has been below that stage's setting. The stage's loads go one breaker time after that
   first happens, no sooner and no later, unless the run has ended. Both times are rounded up to whole
@@ -87,8 +90,8 @@ Proved, for every study:
   running generator, except a trip that leaves no generator running. Its score is how many of those
   runs fail, and the megawatts that they shed, as in each case, times the weights.
 - **The choice.** If any tested table survives, the chosen one does, and no tested survivor has a
-  lower disruption. No tested table fails fewer scenarios. Your own tables are always among those
-  that a search tests, and the report describes the chosen one.
+  lower disruption. No tested table fails fewer scenarios. Your own tables, as they were read, are
+  always among those that a search tests, and the report describes the chosen one.
 - **The exit code.** Once the report is printed, the code is 0 if the table that it describes
   survives all those scenarios, and 1 if it doesn't. A study that is refused gives 2.
 
@@ -98,11 +101,12 @@ compiler couldn't prove safe are checked as the command runs.
 Only tested:
 - The physics, and taking the readings from it: against results worked out by hand, and to 0.01 Hz
   and 0.01 bar against a separate Runge-Kutta model of a small mill, at 50 and 60 Hz and with a
-  case's `load_mw`. It hasn't been compared with records from a real mill.
-- Turning the file's cases and tables into the study's, passing on its times, `nominal_hz`, boiler
-  and generators, the defaults, and which files are accepted.
+  case's `load_mw`. That is at the default step, and the model sheds each load when the run did, so
+  it leaves out the error in the relays' timing. Nothing has been compared with a real mill.
+- Which stage each load has in your own tables as they are read, the defaults, and which files are
+  accepted.
 - That a run fails only for a good reason, which reason is given, and the checks for trouble after
-  the end of a run.
+  the end of a run. The ten further minutes are tested against runs that are that much longer.
 - The report's text: its names, numbers, verdict lines and timelines.
 - How ties between tables are broken, and that a search with enough budget tests every table. One
   that is cut short may miss a better table.
