@@ -132,3 +132,43 @@ test "each of the engineer's tables gets its own verdict, even beyond the budget
     expect run_command("mill.json --table installed").exit_code == 0
   })
 }
+
+// The first stage's delay isn't a whole number of these steps, so its relay is later still.
+const long_steps: List<(Str, Str)> = [
+  ("20000", `20000, "step_ms": 50`),
+  (`"delay_ms": 100`, `"delay_ms": 110`),
+]
+
+fn step_refused(reason: Str) -> CommandResult {
+  refused("step_ms is too long for this study: {reason}")
+}
+
+test "a table isn't passed because late relays trip one stage too many" with scenarios {
+  // After B trips, the true dip stops short of the second stage, and the mill stays under 59.3 Hz.
+  with_mill(long_steps + [("58.5", "59.3"), (`"below_hz": 58,`, `"below_hz": 58.3,`)], () => {
+    expect run_command(each("mill.json --table installed", "mill.json"))
+      == step_refused(`table "installed" survives at 50 ms, but fails at 1 ms`)
+  })
+}
+
+test "the search doesn't recommend a table that needs its relays to be late" with scenarios {
+  edits = [(`"B": 4`, `"B": 5`), ("58.5", "59.3"), (`"below_hz": 58,`, `"below_hz": 57.4,`)]
+  with_mill(long_steps + edits, () => {
+    expect run_command("mill.json")
+      == step_refused("the best table found survives at 50 ms, but fails at 1 ms")
+  })
+}
+
+test "a table isn't failed because its relays were made late" with scenarios {
+  with_mill(long_steps + [(`"min_hz": 56`, `"min_hz": 56.9`)], () => {
+    expect run_command("mill.json --table installed")
+      == step_refused(`table "installed" fails at 50 ms, but survives at 1 ms`)
+  })
+}
+
+test "a long step that changes no verdict is accepted" with scenarios {
+  (min_hz, exit_code) = each(("56", 0), ("58", 1))
+  with_mill(long_steps + [(`"min_hz": 56`, "\"min_hz\": {min_hz}")], () => {
+    expect run_command(each("mill.json --table installed", "mill.json")).exit_code == exit_code
+  })
+}
