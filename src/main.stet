@@ -36,6 +36,11 @@ fn search_report(mill: Study, budget: search.Budget) -> Report {
   claim result.survives
     == any tested in search.explore(mill, budget).trials { trial.survives_all(mill, tested.table) }
 
+  // The engineer's own tables get verdicts too.
+  claim if succeeds {
+    every named in mill.tables { trial.is_confirmed(mill, named.table) }
+  }
+
   report.of_findings(mill, search.explore(mill, budget))
 }
 
@@ -49,6 +54,9 @@ fn run(options: Options) -> u8 {
   claim if succeeds {
     last report.of_table returned details and result == if details.survives { 0 } else { 1 }
   }
+
+  // That verdict would be the same in steps of 1 ms.
+  claim before report.of_table(described, _, table) { trial.is_confirmed(described, table) }
 
   // What is printed ends with that description.
   claim if succeeds {

@@ -82,6 +82,7 @@ pub type Study {
   claim every named in @tables { named.table.is_for(@loads) }
 
   // A run's last `settled_for_ms` comes after its generator has tripped, in whole steps too.
+  claim @generator_trip_ms + @limits.settled_for_ms < @duration_ms
   claim @generator_trip_ms.ceil_div(@step_ms) * @step_ms + @limits.settled_for_ms
     < @duration_ms.ceil_div(@step_ms) * @step_ms
 
@@ -211,6 +212,9 @@ pub fn Study.longest_step_ms(self) -> Step {
     responses.map(response_s => step_limit_ms(response_s)).min() else panic("a study has a case")
   Step(limit)
 }
+
+// The same study in steps of 1 ms, where none of its times is rounded.
+pub fn Study.at_finest_step(self) -> Study { Study { ..self, step_ms: 1 } }
 
 fn check_step(file: StudyFile, part: Str, response_s: F64) {
   response_ms = response_s * 1000.0

@@ -32,6 +32,11 @@ pub spec fn survives_all(mill: Study, table: Table) -> Bool {
   }
 }
 
+// Whether the table's verdict owes nothing to the length of the study's step.
+pub spec fn is_confirmed(mill: Study, table: Table) -> Bool {
+  survives_all(mill, table) == survives_all(mill.at_finest_step(), table)
+}
+
 pub spec fn failure_count(mill: Study, scenarios: [Scenario], table: Table) -> Int {
   require table.spares_essentials(mill.loads)
 
