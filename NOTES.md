@@ -14,9 +14,9 @@
   The alternative is to fail only what is simulated, which would miss a loss after ten minutes.
 - **Is ten minutes past the end long enough?** A slow boiler can undershoot later than that, which
   matters if `min_bar` is close to the setpoint. Only a longer `duration_ms` shows it.
-- **Should a step that is long beside the relays' times be refused?** It is accepted, and makes the
-  relays late. At 50 ms, a lowest frequency can be 0.2 Hz too low, which can trip one more stage and
-  pass a scenario that fails at 1 ms. A limit would refuse some studies that are accepted now.
+- **Should a long step be refused even when it changes no verdict?** It is accepted, and makes the
+  relays late. At 50 ms, a lowest frequency can be 0.2 Hz too low, the timeline can show one stage too
+  many, and the search can pass over a better table. A limit would refuse some sound studies too.
 
 ## Rules that must always hold
 1. A relay trips only after the frequency has stayed below its setting for its whole delay. Its
@@ -28,6 +28,7 @@
    disruptive. If none survives, I'm told so.
 6. Every operating case is tried alone, and with the trip of each generator that runs in it.
 7. A report's exit code is 0 only if its table survives every scenario but the blackouts.
+8. If I'm told that a table survives, or that it fails, it does so in steps of 1 ms too.
 
 ## Other rules
 - The search chooses which loads go on which stage. It never changes a stage's settings.

@@ -55,6 +55,10 @@ A scenario that passes all that is followed for ten more minutes, which aren't i
 timeline. It fails if, in that time, the pressure falls below `min_bar`, the frequency leaves the
 settled band or another stage picks up, or if the mill then draws more steam than the boiler can make.
 
+A long `step_ms` makes the relays late. So the printed table, and in a search each of your own, is
+run again in steps of 1 ms. If it survives at one step and fails at the other, the study is refused,
+and needs a shorter `step_ms`. The numbers in a report all come from your own step.
+
 The trip of a case's only generator is shown as a blackout, and isn't held against any table.
 
 ## The model
@@ -92,6 +96,8 @@ Proved, for every study:
 - **The choice.** If any tested table survives, the chosen one does, and no tested survivor has a
   lower disruption. No tested table fails fewer scenarios. Your own tables, as they were read, are
   always among those that a search tests, and the report describes the chosen one.
+- **The step.** The table that is described, and in a search each of your own, survives at your
+  `step_ms` exactly when it survives at 1 ms.
 - **The exit code.** Once the report is printed, the code is 0 if the table that it describes
   survives all those scenarios, and 1 if it doesn't. A study that is refused gives 2.
 

@@ -3,7 +3,9 @@ import cli
 import io
 import system
 import ./report { Report }
+import ./scenario
 import ./search
+import ./shedding { Table }
 import ./study { Study }
 import ./trial
 
@@ -18,8 +20,25 @@ Options is cli.Cli {
   file as "STUDY", table as "--table NAME", max_tables as "--max-tables N"
 }
 
+// A long step makes the relays late. The deeper dip can trip the generators, or one more stage that
+// saves them, so no limit on the step is safe for every study. This tries the shortest one instead.
+fn confirm(mill: Study, label: Str, table: Table) {
+  proved require table.spares_essentials(mill.loads)
+  claim succeeds == trial.is_confirmed(mill, table)
+
+  scenarios = scenario.required_of(mill.cases)
+  survives = trial.of_table(mill, scenarios, table).failed == 0
+  if survives == (trial.of_table(mill.at_finest_step(), scenarios, table).failed == 0) { return }
+
+  (coarse, fine) = if survives { ("survives", "fails") } else { ("fails", "survives") }
+  fail study.Invalid {
+    message: "step_ms is too long for this study: "
+      + "{label} {coarse} at {mill.step_ms} ms, but {fine} at 1 ms",
+  }
+}
+
 fn named_table_report(mill: Study, name: Str) -> Report {
-  claim fails == every each in mill.tables { each.name != name }
+  claim fails == ((every each in mill.tables { each.name != name }) or confirm failed _)
   claim if succeeds {
     any each in mill.tables {
       each.name == name and result.survives == trial.survives_all(mill, each.table)
@@ -28,20 +47,29 @@ fn named_table_report(mill: Study, name: Str) -> Report {
 
   named = mill.tables.first_where(named => named.name == name)
     else fail study.Invalid { message: "no table is named \"{name}\"" }
+  confirm(mill, "table \"{name}\"", named.table)
   report.of_table(mill, "Table \"{name}\"", named.table)
 }
 
 fn search_report(mill: Study, budget: search.Budget) -> Report {
   // The verdict is good exactly when one of the tested tables survives.
-  claim result.survives
-    == any tested in search.explore(mill, budget).trials { trial.survives_all(mill, tested.table) }
+  claim if succeeds {
+    result.survives == any tested in search.explore(mill, budget).trials {
+      trial.survives_all(mill, tested.table)
+    }
+  }
+
+  claim fails == (confirm failed _)
 
   // The engineer's own tables get verdicts too.
   claim if succeeds {
     every named in mill.tables { trial.is_confirmed(mill, named.table) }
   }
 
-  report.of_findings(mill, search.explore(mill, budget))
+  for named in mill.tables { confirm(mill, "table \"{named.name}\"", named.table) }
+  findings = search.explore(mill, budget)
+  confirm(mill, "the best table found", findings.trials[findings.best].table)
+  report.of_findings(mill, findings)
 }
 
 fn run(options: Options) -> u8 {

@@ -214,7 +214,11 @@ pub fn Study.longest_step_ms(self) -> Step {
 }
 
 // The same study in steps of 1 ms, where none of its times is rounded.
-pub fn Study.at_finest_step(self) -> Study { Study { ..self, step_ms: 1 } }
+pub fn Study.at_finest_step(self) -> Study {
+  claim result.step_ms == 1 and identical(Study { ..result, step_ms: @step_ms }, self)
+
+  Study { ..self, step_ms: 1 }
+}
 
 fn check_step(file: StudyFile, part: Str, response_s: F64) {
   response_ms = response_s * 1000.0
