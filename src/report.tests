@@ -81,3 +81,8 @@ test describe {
   :still_shedding      => "a stage is still timing at the end"
   :about_to_shed       => "a stage will pick up after the end"
 }
+
+test "a table gives a stage's setting as it was tested" {
+  text = installed_report([(`"below_hz": 58,`, `"below_hz": 58.995,`)])
+  expect text.contains(" 59.00 Hz  100 ms") and text.contains(" 58.995 Hz  150 ms")
+}
