@@ -86,3 +86,19 @@ test "a table gives a stage's setting as it was tested" {
   text = installed_report([(`"below_hz": 58,`, `"below_hz": 58.995,`)])
   expect text.contains(" 59.00 Hz  100 ms") and text.contains(" 58.995 Hz  150 ms")
 }
+
+type Microhertz = Int where 1000 <= it < 60_000_000
+
+test "any stage's row reads back as the settings that were entered" (
+  microhertz: Microhertz,
+  delay_ms: equipment.Milliseconds,
+  breaker_ms: equipment.Milliseconds,
+) {
+  below_hz = F64(microhertz) / 1e6
+  settings = "{below_hz}, \"delay_ms\": {delay_ms}, \"breaker_ms\": {breaker_ms}"
+  mill = varied([(`59, "delay_ms": 100, "breaker_ms": 50`, settings)])
+  row = stage_rows(mill, mill.tables[0].table)[1]
+  expect row[1].trim_suffix(" Hz").to_float() == below_hz
+  expect row[2].trim_suffix(" ms").to_int() == delay_ms
+  expect row[3].trim_suffix(" ms").to_int() == breaker_ms
+}
