@@ -112,6 +112,12 @@ fn blackout_warning(count: Int) -> Text {
 
 fn seconds(ms: Int) -> Text { "{Thousandths.units(ms)} s" }
 
+// Relays are set from the table, so a setting has more than two decimals where it needs them.
+fn setting(hz: F64) -> Text {
+  short = hz.to_fixed(2)
+  if short.to_float() == hz { short } else { "{hz}" }
+}
+
 fn stage_rows(mill: Study, table: Table) -> List<List<Text>> {
   // This is where a table is printed, so every caller has to show that it lists no essential load.
   proved require table.spares_essentials(mill.loads)
@@ -121,7 +127,7 @@ fn stage_rows(mill: Study, table: Table) -> List<List<Text>> {
     loads = table.loads_of(at).map(load => mill.loads[load].name)
     rows.push([
       stage.name,
-      "{stage.below_hz.to_fixed(2)} Hz",
+      "{setting(stage.below_hz)} Hz",
       "{stage.delay_ms} ms",
       "{stage.breaker_ms} ms",
       if loads.is_empty() { "-" } else { loads.join(", ") },
