@@ -73,6 +73,23 @@ fn search_report(mill: Study, budget: search.Budget) -> Report {
 }
 
 fn run(options: Options) -> u8 {
+  // The study is read from the file that was named.
+  claim before study.parse(text) {
+    any io.read_text(path, _) returned contents { path == options.file.path() and contents == text }
+  }
+
+  // It describes the table that was named, or else the one that the search chose.
+  claim before report.of_table(described, _, table) {
+    match options.table {
+      some(name) => any each in described.tables {
+        each.name == name and identical(each.table, table)
+      }
+      none => if search.explore(described, options.max_tables) returns findings {
+        identical(findings.trials[findings.best].table, table)
+      }
+    }
+  }
+
   // One table is described, for the study that was read, and its verdict gives the exit code.
   claim report.of_table.calls.size <= 1
   claim before report.of_table(described, _, _) {
