@@ -78,7 +78,8 @@ doesn't change the process steam. Use it to screen tables, ahead of a full prote
 ## What is proved, and what is tested
 Proved, for every study:
 - **Reading.** A study that is accepted has every case in the file, each with the numbers entered for
-  it, and the file's times, `nominal_hz`, limits, boiler, generators, loads and stages.
+  it, and the file's times, `nominal_hz`, limits, boiler, generators, loads and stages. Each of your
+  own tables has just the loads that you listed, on the stages where you listed them.
 - **Relays.** In a run, a relay trips only after every reading of that run's frequency over its own
   stage's delay has been below that stage's setting. The stage's loads go one breaker time after that
   first happens, no sooner and no later, unless the run has ended. Both times are rounded up to whole
@@ -94,8 +95,8 @@ Proved, for every study:
   running generator, except a trip that leaves no generator running. Its score is how many of those
   runs fail, and the megawatts that they shed, as in each case, times the weights.
 - **The choice.** If any tested table survives, the chosen one does, and no tested survivor has a
-  lower disruption. No tested table fails fewer scenarios. Your own tables, as they were read, are
-  always among those that a search tests, and the report describes the chosen one.
+  lower disruption. No tested table fails fewer scenarios. Your own tables are always among those
+  that a search tests. The report describes the chosen one, or the one that `--table` names.
 - **The step.** The table that is described, and in a search each of your own, survives at your
   `step_ms` exactly when it survives at 1 ms.
 - **The exit code.** Once the report is printed, the code is 0 if the table that it describes
@@ -109,8 +110,7 @@ Only tested:
   and 0.01 bar against a separate Runge-Kutta model of a small mill, at 50 and 60 Hz and with a
   case's `load_mw`. That is at the default step, and the model sheds each load when the run did, so
   it leaves out the error in the relays' timing. Nothing has been compared with a real mill.
-- Which stage each load has in your own tables as they are read, the defaults, and which files are
-  accepted.
+- The defaults, and which files are accepted.
 - That a run fails only for a good reason, which reason is given, and the checks for trouble after
   the end of a run. The ten further minutes are tested against runs that are that much longer.
 - The report's text: its names, numbers, verdict lines and timelines.

@@ -39,6 +39,34 @@ data TableEntry is Json { name: Name, shed: Map<Text, List<Text>> }
 // A table that the engineer entered, such as the one that is installed now.
 pub data NamedTable { name: Text, table: Table }
 
+// Whether it has every load that the entry lists, on the stage that lists it, and no other load.
+spec fn NamedTable.is_as_entered(self, file: StudyFile, entry: TableEntry) -> Bool {
+  @name == entry.name
+    and has_only_listed(@table, file, entry)
+    and every stage_name, load_names in entry.shed {
+      every name in load_names { sheds(@table, file, stage_name, name) }
+    }
+}
+
+spec fn has_only_listed(table: Table, file: StudyFile, entry: TableEntry) -> Bool {
+  table.stage_of.size == file.loads.size and every at, load in file.loads {
+    if table.stage_of[at] is some(stage) {
+      stage < file.stages.size
+        and entry.shed.get(file.stages[stage].name) is some(names)
+        and names.has(load.name)
+    }
+  }
+}
+
+spec fn sheds(table: Table, file: StudyFile, stage_name: Str, load_name: Str) -> Bool {
+  table.stage_of.size == file.loads.size and any at, load in file.loads {
+    load.name == load_name
+      and table.stage_of[at] is some(stage)
+      and stage < file.stages.size
+      and file.stages[stage].name == stage_name
+  }
+}
+
 // How the mill is running when it loses the grid. The lists line up with the study's.
 pub data Case {
   name: Text,
@@ -108,12 +136,13 @@ pub fn parse(text: Str) -> Study {
     }
   }
 
-  // No case or table is left out, and each case has the numbers that were entered for it.
+  // No case or table is left out, and each has what was entered for it.
   claim if succeeds {
     if json.decode_strict<StudyFile>(text) returns file {
       result.tables.size == file.tables.size
         and result.cases.size == file.cases.size
-        and every at, entry in file.cases { result.cases[at].is_as_entered(file, entry) }
+        and (every at, entry in file.cases { result.cases[at].is_as_entered(file, entry) })
+        and every at, entry in file.tables { result.tables[at].is_as_entered(file, entry) }
     }
   }
 
@@ -279,7 +308,9 @@ fn resolve_case(file: StudyFile, entry: CaseEntry) -> Case {
 }
 
 fn resolve_table(file: StudyFile, entry: TableEntry) -> NamedTable {
-  claim if succeeds { result.table.is_for(file.loads) }
+  claim if succeeds {
+    result.table.is_for(file.loads) and result.is_as_entered(file, entry)
+  }
 
   place = "table \"{entry.name}\""
   var table = Table.empty(file.loads)
