@@ -43,6 +43,15 @@ fn Unit.asked_mw(self, speed: F64) -> F64 {
 // A load that is connected and running.
 data Feeder { position: Size, mw: F64, stored_mj: F64, speed_exponent: SpeedExponent }
 
+// What some feeders add up to.
+data Demand { mw_by_exponent: [F64; 4], stored_mj: F64 }
+
+fn Demand.new(feeders: [Feeder]) -> Demand {
+  var mw_by_exponent = [0.0; 4]
+  for feeder in feeders { mw_by_exponent[feeder.speed_exponent] += feeder.mw }
+  Demand { mw_by_exponent, stored_mj: feeders.sum(feeder => feeder.stored_mj) }
+}
+
 pub type Plant {
   nominal_hz: F64,
   step_s: F64,
@@ -52,15 +61,13 @@ pub type Plant {
   firing_share: F64,
   units: List<Unit>,
   feeders: List<Feeder>,
-
-  // Totals over `units` and `feeders`, which `add_up` keeps current.
-  mw_by_exponent: [F64; 4] = [0.0; 4],
-  stored_mj: F64 = 0.0,
-
+  demand: Demand,
   speed: F64 = 1.0,
   made_t_per_h: F64 = 0.0,
   pub readonly bar: F64,
 }
+  // The rotors carry just the loads that are still connected.
+  claim identical(@demand, Demand(@feeders))
 
 pub spec fn Plant.has_generator(self, position: Int) -> Bool {
   any unit in @units { unit.position == position }
@@ -114,11 +121,11 @@ pub fn Plant.new(mill: Study, case: Case) -> Plant {
     firing_share: lag_share(mill.boiler.firing_lag_s, step_s),
     units,
     feeders,
+    demand: Demand(feeders),
     bar: mill.boiler.setpoint_bar,
   }
 
   plant.made_t_per_h = plant.drawn_t_per_h()
-  plant.add_up()
   plant
 }
 
@@ -132,12 +139,6 @@ pub fn Plant.set_step(edit self, generators: [Generator], step_ms: Step) {
   }
 }
 
-fn Plant.add_up(edit self) {
-  @stored_mj = @units.sum(unit => unit.stored_mj) + @feeders.sum(feeder => feeder.stored_mj)
-  @mw_by_exponent = [0.0; 4]
-  for feeder in @feeders { @mw_by_exponent[feeder.speed_exponent] += feeder.mw }
-}
-
 pub fn Plant.trip_generator(edit self, position: Size) {
   claim every at: Size {
     @has_generator(at) == ((old self).has_generator(at) and at != position)
@@ -149,8 +150,6 @@ pub fn Plant.trip_generator(edit self, position: Size) {
   if @units.is_empty() {
     panic("the last generator's trip is a blackout, and isn't simulated")
   }
-
-  @add_up()
 }
 
 // The load's motors take their inertia with them.
@@ -162,13 +161,13 @@ pub fn Plant.shed_load(edit self, position: Size) {
   claim every at: Size { @has_generator(at) == (old self).has_generator(at) }
 
   @feeders.retain(feeder => feeder.position != position)
-  @add_up()
+  @demand = Demand(@feeders)
 }
 
 pub fn Plant.hz(self) -> F64 { @speed * @nominal_hz }
 
 fn Plant.load_mw(self, speed: F64) -> F64 {
-  terms = @mw_by_exponent
+  terms = @demand.mw_by_exponent
   terms[0] + speed * (terms[1] + speed * (terms[2] + speed * terms[3]))
 }
 
@@ -197,17 +196,18 @@ fn Plant.step_rotors(edit self) {
 
   speed = @speed
   pressure = @bar / @boiler.setpoint_bar
-  var mean_shaft_mw = 0.0
+  var mean_shaft_mw = 0.0, stored_mj = @demand.stored_mj
   for edit unit in @units {
     unit.valve_mw += (unit.asked_mw(speed) - unit.valve_mw) * unit.governor_share
     change_mw = (unit.valve_mw * pressure - unit.shaft_mw) * unit.turbine_share
     mean_shaft_mw += unit.shaft_mw + change_mw / 2.0
     unit.shaft_mw += change_mw
+    stored_mj += unit.stored_mj
   }
 
   // The swing equation, as a balance of kinetic energy. Rotors with none left have stopped.
   gained_mj = (mean_shaft_mw - @load_mw(speed)) * @step_s
-  @speed = max(speed * speed + gained_mj / @stored_mj, 0.0).sqrt()
+  @speed = max(speed * speed + gained_mj / stored_mj, 0.0).sqrt()
 }
 
 // The firing follows the steam that is drawn, plus a correction for the pressure. That correction's
