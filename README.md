@@ -91,6 +91,7 @@ Proved, for every study:
 - **Surviving.** A run that survives has a reading for every step to its end. None is below `min_bar`
   or outside `min_hz` to `max_hz`, and none in the last `settled_for_ms` is outside the settled band.
 - **Extremes.** A run's lowest and highest frequency and lowest pressure are those of its readings.
+  Until a collapse, each reading is the model's own frequency and pressure at that step.
 - **Scores.** Each tested table is run once on every case alone, and once with the trip of each
   running generator, except a trip that leaves no generator running. Its score is how many of those
   runs fail, and the megawatts that they shed, as in each case, times the weights.
@@ -106,9 +107,9 @@ The proofs are about commands that finish, so they don't rule out a crash. Index
 compiler couldn't prove safe are checked as the command runs.
 
 Only tested:
-- The physics, and taking the readings from it: against results worked out by hand, and to 0.01 Hz
-  and 0.01 bar against a separate Runge-Kutta model of a small mill, at 50 and 60 Hz and with a
-  case's `load_mw`. That is at the default step, and the model sheds each load when the run did, so
+- The physics, and setting it up from the study's numbers: against results worked out by hand, and to
+  0.01 Hz and 0.01 bar against a separate Runge-Kutta model of a small mill, at 50 and 60 Hz and with
+  a case's `load_mw`. That is at the default step, and the model sheds each load when the run did, so
   it leaves out the error in the relays' timing. Nothing has been compared with a real mill.
 - The defaults, and which files are accepted.
 - That a run fails only for a good reason, which reason is given, and the checks for trouble after

@@ -108,9 +108,10 @@ pub fn simulate(mill: Study, scenario: Scenario, table: Table) -> Outcome {
   var error_hz = 0.0
   for step in 0..last_step + 1 {
     invariant watch.readings.size == step and identical(watch.limits, mill.limits)
-    invariant if step == 0 {
-      identical(watch.latest, Reading { ms: 0, hz: plant.hz(), bar: plant.bar })
-    }
+    invariant if step == 0 { watch.latest.ms == 0 }
+
+    // Each reading is the model's own frequency and pressure at that step.
+    invariant identical(watch.latest.hz, plant.hz()) and identical(watch.latest.bar, plant.bar)
 
     invariant every at, reading in watch.readings { reading.ms == at * mill.step_ms }
     invariant identical(protection.readings, watch.frequencies())
