@@ -11,7 +11,10 @@
 - **Should an estimate of trouble after the end fail a scenario?** It does, and can be a false alarm.
   With the example's `boiler_max_t_per_h` at 156, no table survives, as "steam is running out". Yet a
   day's run levels off at 63.6 bar, against a limit of 58, because the process then gets less steam.
-  The alternative is to fail only what is simulated, which would miss a loss after ten minutes.
+  Governors that hunt can raise the same alarm at full pressure, if the run ends as the valves swing
+  open. The alternative is to fail only what is simulated, which would miss a loss after ten minutes.
+- **Should a mill whose governors hunt inside the settled band survive?** It can, even if the swings
+  never die out. The alternative is a limit on the swing, which SPEC.md doesn't give.
 - **Is ten minutes past the end long enough?** A slow boiler can undershoot later than that, which
   matters if `min_bar` is close to the setpoint. Only a longer `duration_ms` shows it.
 - **Should a long step be refused even when it changes no verdict?** It is accepted, and makes the

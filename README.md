@@ -27,7 +27,7 @@ The first search begins:
 
 *Disruption* is the megawatts shed, each times its load's weight, added up over the scenarios. The
 exit code is 0 if the printed table survives, 1 if it doesn't, and 2 for a mistake in the input or a
-report that couldn't be written.
+report that couldn't be written. A closed pipe ends the command quietly, with 141.
 
 ## The study file
 Start from a copy of [examples/mill.json](examples/mill.json), whose numbers are made up. A field is
