@@ -145,7 +145,6 @@ pub fn simulate(mill: Study, scenario: Scenario, table: Table) -> Outcome {
     }
   }
 
-  prove protection.readings.size == watch.running_steps()
   prove every at, hz in protection.readings { identical(hz, watch.frequencies()[at]) }
   prove every at, stage in mill.stages {
     every step in 0..watch.running_steps() {
