@@ -62,10 +62,17 @@ pub data Load is Json {
   speed_exponent: SpeedExponent = 1,  // Power varies as this power of the frequency.
 }
 
-// An underfrequency relay, and the breakers that it opens.
-pub data Stage is Json {
+// What a relay reads.
+pub table Quantity | unit: Str {
+  frequency        | "Hz"
+  pressure         | "bar"
+}
+
+// An underfrequency or low-pressure relay, and the breakers that it opens.
+pub data Stage {
   name: Name,
-  below_hz: Positive,
+  quantity: Quantity,
+  below: F64,  // The setting, in the quantity's unit.
   delay_ms: Milliseconds,
   breaker_ms: Milliseconds,
 }

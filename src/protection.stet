@@ -1,7 +1,8 @@
 // The relays and breakers that carry out one shedding table during one run.
-import ./equipment { Stage }
+import ./equipment { Quantity, Stage }
 import ./relay { Action, Relay }
 import ./shedding { Table }
+import ./watch { Reading }
 
 pub data RelayEvent { step: Int, stage: Size, action: Action }
 
@@ -46,45 +47,64 @@ fn Breakers.open(edit self, step: Int, stage: Size) {
   }
 }
 
-// Whether the frequency, read once a step, had been below the stage's setting for its whole delay
-// at this step.
-pub spec fn may_trip(stage: Stage, step_ms: Int, readings: [F64], step: Int) -> Bool {
+// The part of a reading that the stage is meant to go by. The code has `Reading.value`, which the
+// claims leave alone so that they can't share a slip with it.
+pub spec fn own_value(stage: Stage, reading: Reading) -> F64 {
+  if stage.quantity is :pressure { reading.bar } else { reading.hz }
+}
+
+// Whether the stage's own quantity, read once a step, had been below its setting for its whole
+// delay at this step.
+pub spec fn may_trip(stage: Stage, step_ms: Int, readings: [Reading], step: Int) -> Bool {
   step_ms > 0
     and stage.delay_ms.ceil_div(step_ms) <= step < readings.size
     and every at in step - stage.delay_ms.ceil_div(step_ms)..step + 1 {
-      readings[at] < stage.below_hz
+      own_value(stage, readings[at]) < stage.below
     }
 }
 
 // Whether the stage could trip one breaker time before this step.
-pub spec fn may_shed(stage: Stage, step_ms: Int, readings: [F64], step: Int) -> Bool {
+pub spec fn may_shed(stage: Stage, step_ms: Int, readings: [Reading], step: Int) -> Bool {
   step_ms > 0
     and step < readings.size
     and may_trip(stage, step_ms, readings, step - stage.breaker_ms.ceil_div(step_ms))
 }
 
-pub spec fn Shed.is_justified(self, stages: [Stage], step_ms: Int, readings: [F64]) -> Bool {
+pub spec fn Shed.is_justified(self, stages: [Stage], step_ms: Int, readings: [Reading]) -> Bool {
   @stage < stages.size and may_shed(stages[@stage], step_ms, readings, @step)
 }
 
-pub spec fn RelayEvent.is_justified(self, stages: [Stage], step_ms: Int, readings: [F64]) -> Bool {
+pub spec fn RelayEvent.is_justified(
+  self,
+  stages: [Stage],
+  step_ms: Int,
+  readings: [Reading],
+) -> Bool {
   @stage < stages.size
     and if @action is :trips { may_trip(stages[@stage], step_ms, readings, @step) }
 }
 
 // The relay of a stage that has loads. `opens_at` is set while its breakers are opening.
-type Channel { stage: Size, relay: Relay, breaker_steps: Size, opens_at: Int? = none }
+type Channel {
+  stage: Size,
+  quantity: Quantity,
+  relay: Relay,
+  breaker_steps: Size,
+  opens_at: Int? = none,
+}
   // Breakers move only for a relay that has tripped.
   claim if @opens_at is not none { @relay.has_tripped }
 
 // Whether it has its own stage's settings, and has been given these readings.
-spec fn Channel.follows(self, stages: [Stage], step_ms: Int, readings: [F64]) -> Bool {
+spec fn Channel.follows(self, stages: [Stage], step_ms: Int, readings: [Reading]) -> Bool {
   step_ms > 0
     and @stage < stages.size
-    and identical(@relay.below_hz, stages[@stage].below_hz)
+    and @quantity == stages[@stage].quantity
+    and identical(@relay.below, stages[@stage].below)
     and @relay.delay_steps == stages[@stage].delay_ms.ceil_div(step_ms)
     and @breaker_steps == stages[@stage].breaker_ms.ceil_div(step_ms)
-    and (@relay.has_tripped or identical(@relay.readings, readings))
+    and (@relay.has_tripped
+      or identical(@relay.readings, readings.map(reading => own_value(stages[@stage], reading))))
     and if @opens_at is some(due) {
       may_trip(stages[@stage], step_ms, readings, due - @breaker_steps) and due >= readings.size
     }
@@ -95,7 +115,7 @@ spec fn Channel.has_missed_nothing(
   self,
   stage: Stage,
   step_ms: Int,
-  readings: [F64],
+  readings: [Reading],
   breakers: Breakers,
 ) -> Bool {
   every step in 0..readings.size {
@@ -116,10 +136,10 @@ pub type Protection {
   pub readonly breakers: Breakers,
   pub readonly relay_events: List<RelayEvent> = [],
 
-  // The settings that it was made with, and the frequency that it was given at each step.
+  // The settings that it was made with, and the reading that it was given at each step.
   pub readonly stages: ProofOnly<List<Stage>>,
   pub readonly step_ms: ProofOnly<Size>,
-  pub readonly readings: ProofOnly<List<F64>> = proof_only([]),
+  pub readonly readings: ProofOnly<List<Reading>> = proof_only([]),
 }
   claim every channel in @channels { channel.follows(@stages, @step_ms, @readings) }
   claim every channel in @channels {
@@ -148,7 +168,8 @@ pub fn Protection.new(stages: [Stage], table: Table, step_ms: Size) -> Protectio
     if not table.stage_of.has(at) { continue }
     channels.push(Channel {
       stage: at,
-      relay: Relay(stage.below_hz, stage.delay_ms, step_ms),
+      quantity: stage.quantity,
+      relay: Relay(stage.below, stage.delay_ms, step_ms),
       breaker_steps: relay.steps_for(stage.breaker_ms, step_ms),
     })
   }
@@ -162,14 +183,14 @@ pub fn Protection.new(stages: [Stage], table: Table, step_ms: Size) -> Protectio
 }
 
 // Gives each relay this step's reading, and opens the breakers that are due.
-pub fn Protection.read(edit self, step: Int, hz: F64) {
+pub fn Protection.read(edit self, step: Int, reading: Reading) {
   proved require step == @readings.size
-  claim identical(@readings, old @readings + [hz])
+  claim identical(@readings, old @readings + [reading])
   claim identical(@stages, old @stages) and @step_ms == old @step_ms
   claim identical(@breakers.table, old @breakers.table)
   claim (old @breakers.sheds).is_prefix_of(@breakers.sheds)
 
-  @readings = proof_only(@readings + [hz])
+  @readings = proof_only(@readings + [reading])
   for at, edit channel in @channels {
     invariant every done in 0..at { @channels[done].follows(@stages, @step_ms, @readings) }
     invariant every left in at..@channels.size {
@@ -201,7 +222,7 @@ pub fn Protection.read(edit self, step: Int, hz: F64) {
 
     invariant every event in @relay_events { event.is_justified(@stages, @step_ms, @readings) }
 
-    if channel.relay.read(hz) is some(action) {
+    if channel.relay.read(reading.value(channel.quantity)) is some(action) {
       @relay_events.push(RelayEvent { step, stage: channel.stage, action })
       if action is :trips { channel.opens_at = step + channel.breaker_steps }
     }
@@ -214,9 +235,9 @@ pub fn Protection.read(edit self, step: Int, hz: F64) {
 }
 
 // A stage's loads are never late. `readings` may go on past those that the relays were given.
-pub proof fn sheds_when_due(protection: Protection, readings: [F64], stage: Int, step: Int) {
+pub proof fn sheds_when_due(protection: Protection, readings: [Reading], stage: Int, step: Int) {
   require 0 <= stage < protection.stages.size and step < protection.readings.size <= readings.size
-  require every at, hz in protection.readings { identical(hz, readings[at]) }
+  require every at, reading in protection.readings { identical(reading, readings[at]) }
   require may_shed(protection.stages[stage], protection.step_ms, readings, step)
   claim protection.breakers.has_opened(stage, step)
 }
@@ -226,7 +247,10 @@ pub fn Protection.is_busy(self) -> Bool {
   @channels.any(channel => channel.relay.is_timing() or channel.opens_at is not none)
 }
 
-// Whether this frequency is below the setting of a stage that still has its loads to shed.
-pub fn Protection.would_pick_up(self, hz: F64) -> Bool {
-  @channels.any(channel => not channel.relay.has_tripped and hz < channel.relay.below_hz)
+// The highest setting for this quantity among the stages that still have their loads to shed.
+pub fn Protection.next_setting(self, quantity: Quantity) -> F64? {
+  @channels
+    .filter(channel => channel.quantity == quantity and not channel.relay.has_tripped)
+    .map(channel => channel.relay.below)
+    .max()
 }

@@ -113,9 +113,9 @@ fn blackout_warning(count: Int) -> Text {
 fn seconds(ms: Int) -> Text { "{Thousandths.units(ms)} s" }
 
 // Relays are set from the table, so a setting has more than two decimals where it needs them.
-fn setting(hz: F64) -> Text {
-  short = hz.to_fixed(2)
-  if short.to_float() == hz { short } else { "{hz}" }
+fn setting(value: F64) -> Text {
+  short = value.to_fixed(2)
+  if short.to_float() == value { short } else { "{value}" }
 }
 
 fn stage_rows(mill: Study, table: Table) -> List<List<Text>> {
@@ -127,7 +127,7 @@ fn stage_rows(mill: Study, table: Table) -> List<List<Text>> {
     loads = table.loads_of(at).map(load => mill.loads[load].name)
     rows.push([
       stage.name,
-      "{setting(stage.below_hz)} Hz",
+      "{setting(stage.below)} {stage.quantity.unit}",
       "{stage.delay_ms} ms",
       "{stage.breaker_ms} ms",
       if loads.is_empty() { "-" } else { loads.join(", ") },

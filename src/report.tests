@@ -102,3 +102,9 @@ test "any stage's row reads back as the settings that were entered" (
   expect row[2].trim_suffix(" ms").to_int() == delay_ms
   expect row[3].trim_suffix(" ms").to_int() == breaker_ms
 }
+
+test "a pressure stage's row is in bar, with the decimals that its setting needs" {
+  (entered, shown) = each(("55", "55.00 bar"), ("55.5", "55.50 bar"), ("55.125", "55.125 bar"))
+  mill = varied([(`"below_hz": 59`, "\"below_bar\": {entered}")])
+  expect stage_rows(mill, mill.tables[0].table).map(row => row[1]) == ["Below", shown, "58.00 Hz"]
+}

@@ -73,26 +73,26 @@ pub fn simulate(mill: Study, scenario: Scenario, table: Table) -> Outcome {
   // The readings are one step apart.
   claim every step, reading in result.watch.readings { reading.ms == step * mill.step_ms }
 
-  // A load goes only by its own stage in this table, and only when the run's frequency has met that
-  // stage's setting and delay, and the breaker time has passed.
+  // A load goes only by its own stage in this table, and only when that stage's quantity has met
+  // its setting and delay in this run, and the breaker time has passed.
   claim every shed in result.protection.breakers.sheds {
     shed.load < table.stage_of.size
       and table.stage_of[shed.load] == shed.stage
-      and shed.is_justified(mill.stages, mill.step_ms, result.watch.frequencies())
+      and shed.is_justified(mill.stages, mill.step_ms, result.watch.readings)
   }
 
   // Once those have been met, all of the stage's loads do go, unless the run has collapsed by then.
   claim every at, stage in mill.stages {
     every step in 0..result.watch.running_steps() {
-      if may_shed(stage, mill.step_ms, result.watch.frequencies(), step) {
+      if may_shed(stage, mill.step_ms, result.watch.readings, step) {
         result.protection.breakers.has_opened(at, step)
       }
     }
   }
 
-  // A relay trips only when the run's frequency has met its setting and delay.
+  // A relay trips only when its own quantity has met its setting and delay in this run.
   claim every event in result.protection.relay_events {
-    event.is_justified(mill.stages, mill.step_ms, result.watch.frequencies())
+    event.is_justified(mill.stages, mill.step_ms, result.watch.readings)
   }
 
   // The disruption is what the shed loads were taking in this case, each times its weight.
@@ -114,7 +114,7 @@ pub fn simulate(mill: Study, scenario: Scenario, table: Table) -> Outcome {
     invariant identical(watch.latest.hz, plant.hz()) and identical(watch.latest.bar, plant.bar)
 
     invariant every at, reading in watch.readings { reading.ms == at * mill.step_ms }
-    invariant identical(protection.readings, watch.frequencies())
+    invariant identical(protection.readings, watch.readings)
 
     // The physics loses a load at the step when its breaker opens, and in no other way.
     invariant has_unshed_loads(plant, mill, case, protection.breakers.sheds)
@@ -135,7 +135,7 @@ pub fn simulate(mill: Study, scenario: Scenario, table: Table) -> Outcome {
     if step == trip_step and scenario.tripped is some(tripped) { plant.trip_generator(tripped) }
 
     already_shed = protection.breakers.sheds.size
-    protection.read(step, plant.hz())
+    protection.read(step, watch.latest)
     spec before = plant
     for at, shed in protection.breakers.sheds[already_shed..] {
       invariant has_unshed_loads(plant, mill, case, protection.breakers.sheds[..already_shed + at])
@@ -145,15 +145,15 @@ pub fn simulate(mill: Study, scenario: Scenario, table: Table) -> Outcome {
     }
   }
 
-  prove every at, hz in protection.readings { identical(hz, watch.frequencies()[at]) }
+  prove every at, reading in protection.readings { identical(reading, watch.readings[at]) }
   prove every at, stage in mill.stages {
     every step in 0..watch.running_steps() {
-      if may_shed(stage, mill.step_ms, watch.frequencies(), step) {
+      if may_shed(stage, mill.step_ms, watch.readings, step) {
         protection.breakers.has_opened(at, step)
       }
     }
   } by {
-    sheds_when_due(protection, watch.frequencies(), at, step)
+    sheds_when_due(protection, watch.readings, at, step)
   }
 
   sheds = protection.breakers.sheds
@@ -207,13 +207,16 @@ fn trouble_ahead(limits: Limits, plant: Plant, protection: Protection) -> Failur
 fn run_on(mill: Study, take at_end: Plant, protection: Protection) -> Failure? {
   limits = mill.limits
   step_ms = mill.longest_step_ms()
+  next_hz = protection.next_setting(:frequency)
+  next_bar = protection.next_setting(:pressure)
   var plant = at_end
   plant.set_step(mill.generators, step_ms)
   for _ in 0..relay.steps_for(run_on_ms, step_ms) {
     plant.step()
     if not (plant.bar >= limits.min_bar) { return :steam_running_out }
     if not (limits.settled_min_hz <= plant.hz() <= limits.settled_max_hz) { return :drifting }
-    if protection.would_pick_up(plant.hz()) { return :about_to_shed }
+    if next_hz is some(hz) and plant.hz() < hz { return :about_to_shed }
+    if next_bar is some(bar) and plant.bar < bar { return :about_to_shed }
   }
 
   // A large drum can hide a boiler that is too small for longer than that.

@@ -1,4 +1,4 @@
-import ./samples { at_50_hz, is_near, varied }
+import ./samples { at_50_hz, is_near, pressure_stage, varied }
 
 const trip_b: Size? = 1
 const small_drum = (`bar": 1000`, `bar": 30`)
@@ -288,4 +288,27 @@ test "ten more minutes would add nothing to a survivor's verdict or its relays' 
       expect later.protection.relay_events == ran.protection.relay_events
     }
   }
+}
+
+// With nothing shed, this mill's pressure falls through 59 bar between 8 s and 20 s, and later
+// recovers.
+const irrigation_on_pressure: List<(Str, Str)> = [
+  small_drum,
+  pressure_stage,
+  (`"shredder", "irrigation"]`, `"shredder"], "steam": ["irrigation"]`),
+]
+
+test "a pressure stage saves a boiler that is too small, while the frequency is good" {
+  weak_boiler = [(`"max_t_per_h": 200`, `"max_t_per_h": 91`), ("20000", "200000")]
+  expect outcome(weak_boiler + [small_drum, no_shedding]).failures is [:steam_lost(_), ..]
+  ran = outcome(weak_boiler + irrigation_on_pressure)
+  expect ran.survives() and ran.disruption == 2 and ran.watch.slowest.hz > 59.0
+}
+
+test "a pressure stage that is timing at the end, or will pick up after it, fails the run" {
+  expect outcome(irrigation_on_pressure).survives()
+  timing = outcome(irrigation_on_pressure + [(`"delay_ms": 200,`, `"delay_ms": 15000,`)])
+  expect timing.failures == [:still_shedding] and timing.shed_mw == 0
+  early = outcome(irrigation_on_pressure + [("20000", "8000")])
+  expect early.failures == [:about_to_shed] and early.protection.relay_events.is_empty()
 }

@@ -44,6 +44,13 @@ pub const at_50_hz: List<(Str, Str)> = [
   (`"below_hz": 58`, `"below_hz": 48.333333333333`),
 ]
 
+// The edit that gives the small mill a third stage, on the pressure. Its setting is the same number
+// as the first stage's, so only the quantity tells the two apart.
+pub const pressure_stage: (Str, Str) = (
+  `150, "breaker_ms": 50}`,
+  `150, "breaker_ms": 50}, {"name": "steam", "below_bar": 59, "delay_ms": 200, "breaker_ms": 100}`,
+)
+
 // The small mill's file, with the first text of each pair replaced by the second.
 pub fn varied_text(edits: [(Str, Str)]) -> Text {
   var text: Text = small_mill

@@ -142,8 +142,8 @@ fn Search.propose_starts(edit self, mill: Study) {
   @propose(Table.empty(mill.loads))
   if mill.stages.is_empty() { return }
 
-  stages = positions(mill.stages.size)
-    .sorted_by(at => (-mill.stages[at].below_hz, mill.stages[at].delay_ms))
+  stages =
+    positions(mill.stages.size).sorted_by(at => (-mill.stages[at].below, mill.stages[at].delay_ms))
   loads = sheddable(Table.empty(mill.loads)).sorted_by(at => mill.loads[at].weight)
   for count in 1..=loads.size {
     for stage_count in [stages.size, 1] {

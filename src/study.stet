@@ -2,7 +2,7 @@
 import json { Json }
 import scan
 import ./equipment { Amount, Boiler, Generator, Limits, Load, Megawatts, Milliseconds, Name }
-import ./equipment { Positive, Stage }
+import ./equipment { Positive, Quantity, Stage }
 import ./relay
 import ./shedding { Table }
 
@@ -20,9 +20,28 @@ data StudyFile is Json {
   boiler: Boiler,
   generators: List<Generator>,
   loads: List<Load>,
-  stages: List<Stage>,
+  stages: List<StageEntry>,
   cases: List<CaseEntry>,
   tables: List<TableEntry> = [],
+}
+
+data StageEntry is Json {
+  name: Name,
+  below_hz: Positive? = none,
+  below_bar: F64? = none,
+  delay_ms: Milliseconds,
+  breaker_ms: Milliseconds,
+}
+
+// Whether it gives the stage's times, and a setting for just the quantity that the stage reads.
+spec fn StageEntry.describes(self, stage: Stage) -> Bool {
+  @name == stage.name
+    and @delay_ms == stage.delay_ms
+    and @breaker_ms == stage.breaker_ms
+    and match stage.quantity {
+      :frequency => @below_bar is none and @below_hz is some(hz) and identical(stage.below, hz)
+      :pressure => @below_hz is none and @below_bar is some(bar) and identical(stage.below, bar)
+    }
 }
 
 data CaseEntry is Json {
@@ -119,8 +138,9 @@ pub fn parse(text: Str) -> Study {
   claim if succeeds {
     if json.decode_strict<StudyFile>(text) returns file {
       identical(result.loads, file.loads)
-        and identical(result.stages, file.stages)
         and identical(result.limits, file.limits)
+        and result.stages.size == file.stages.size
+        and every at, entry in file.stages { entry.describes(result.stages[at]) }
     }
   }
 
@@ -153,6 +173,7 @@ pub fn parse(text: Str) -> Study {
   check_names("cases", file.cases.map(entry => entry.name))
   check_names("tables", file.tables.map(entry => entry.name))
   check_limits(file)
+  stages = file.stages.map(entry => resolve_stage(file, entry))
   check_times(file)
   check(not file.cases.is_empty(), "cases: there has to be at least one")
   cases = file.cases.map(entry => resolve_case(file, entry))
@@ -167,7 +188,7 @@ pub fn parse(text: Str) -> Study {
     boiler: file.boiler,
     generators: file.generators,
     loads: file.loads,
-    stages: file.stages,
+    stages,
     cases,
     tables: file.tables.map(entry => resolve_table(file, entry)),
   }
@@ -200,12 +221,6 @@ fn check_limits(file: StudyFile) {
     "limits: needs min_hz <= settled_min_hz < nominal_hz < settled_max_hz <= max_hz",
   )
   check(limits.min_bar < file.boiler.setpoint_bar, "limits: min_bar must be below setpoint_bar")
-  for stage in file.stages {
-    check(
-      stage.below_hz < file.nominal_hz,
-      "stage \"{stage.name}\": below_hz must be below nominal_hz",
-    )
-  }
 }
 
 fn check_times(file: StudyFile) {
@@ -268,6 +283,34 @@ fn check_total_disruption(loads: [Load], cases: [Case]) {
   }
 
   check(total <= 9e15, "loads: the weights are too large to add up")
+}
+
+fn resolve_stage(file: StudyFile, entry: StageEntry) -> Stage {
+  claim if succeeds { entry.describes(result) }
+
+  place = "stage \"{entry.name}\""
+  (quantity, below) = match (entry.below_hz, entry.below_bar) {
+    (some(hz), none) => {
+      check(hz < file.nominal_hz, "{place}: below_hz must be below nominal_hz")
+      (Quantity.frequency, F64(hz))
+    }
+    (none, some(bar)) => {
+      check(
+        file.limits.min_bar < bar < file.boiler.setpoint_bar,
+        "{place}: below_bar must be above min_bar and below setpoint_bar",
+      )
+      (Quantity.pressure, bar)
+    }
+    else => fail Invalid { message: "{place}: needs exactly one of below_hz and below_bar" }
+  }
+
+  Stage {
+    name: entry.name,
+    quantity,
+    below,
+    delay_ms: entry.delay_ms,
+    breaker_ms: entry.breaker_ms,
+  }
 }
 
 fn resolve_case(file: StudyFile, entry: CaseEntry) -> Case {

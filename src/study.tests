@@ -122,3 +122,20 @@ test "a damaged file is read or refused, and never panics" (position: u16, new_b
   if new_byte is some(byte) { bytes[at] = byte } else { bytes.truncate(at) }
   _ = parse(bytes.utf8_lossy()) catch Invalid(e) { expect not e.message.is_empty() }
 }
+
+test "a stage has one setting, and a pressure is between the limit and the setpoint" {
+  stages = varied([(`"below_hz": 59`, `"below_bar": 55.5`)]).stages
+  expect stages.map(stage => (stage.quantity, stage.below))
+    == [(:pressure, 55.5), (:frequency, 58.0)]
+  for settings in ["", `"below_hz": 59, "below_bar": 55,`, `"below_bar": null,`] {
+    expect refusal(`"below_hz": 59,`, settings)
+      == `stage "first": needs exactly one of below_hz and below_bar`
+  }
+
+  for bar in ["50.001", "59.999"] { expect refusal(`hz": 59`, "bar\": {bar}") == "accepted" }
+
+  for bar in ["50", "60", "0", "-1", "1e7", `"NaN"`] {
+    expect refusal(`hz": 59`, "bar\": {bar}")
+      == `stage "first": below_bar must be above min_bar and below setpoint_bar`
+  }
+}

@@ -1,8 +1,15 @@
 // Watches the frequency and the pressure through one run, and remembers every limit that was
 // crossed.
-import ./equipment { Limits }
+import ./equipment { Limits, Quantity }
 
 pub data Reading { ms: Int, hz: F64, bar: F64 }
+
+pub fn Reading.value(self, quantity: Quantity) -> F64 {
+  match quantity {
+    :frequency => @hz
+    :pressure => @bar
+  }
+}
 
 pub spec fn Reading.is_in_band(self, limits: Limits) -> Bool {
   limits.settled_min_hz <= @hz <= limits.settled_max_hz
@@ -48,8 +55,6 @@ pub type Watch {
   claim every reading in @readings {
     not (reading.hz < @slowest.hz or reading.hz > @fastest.hz or reading.bar < @lowest_bar)
   }
-
-pub spec fn Watch.frequencies(self) -> [F64] { @readings.map(reading => reading.hz) }
 
 // A run ends at a collapse, so this many of its readings were taken with the generators running.
 pub spec fn Watch.running_steps(self) -> Int {
