@@ -60,6 +60,7 @@ pub data Load is Json {
   weight: Weight = 1,  // The disruption for each megawatt that is shed.
   inertia_s: Amount = 0.0,  // The motors' inertia constant H, on `mw`.
   speed_exponent: SpeedExponent = 1,  // Power varies as this power of the frequency.
+  steam_t_per_h: F64 = 0.0,  // The part of the process steam that goes when the load is shed.
 }
 
 // What a relay reads.

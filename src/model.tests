@@ -30,7 +30,12 @@ fn rates(mill: Study, state: [F64], running: [Bool], connected: [Bool]) -> List<
   }
 
   for at, load in mill.loads {
-    if not connected[at] or case.load_mw[at] == 0 { continue }
+    if case.load_mw[at] == 0 { continue }
+    if not connected[at] {
+      drawn_kg -= case.load_steam_t_per_h[at] / 3.6 * pressure
+      continue
+    }
+
     surplus_mw -= F64(case.load_mw[at]) * speed.pow(F64(load.speed_exponent))
     inertia += load.inertia_s * F64(load.mw)
   }
@@ -80,7 +85,14 @@ fn trace_of(
 type Dispatch = Int where 0 <= it <= 8
 type Exponent = Int where 0 <= it <= 3
 type MillLoad = Int where 0 <= it <= 5
+type LoadSteam = Int where 0 <= it <= 18
 type Position = Int where 0 <= it <= 1
+
+const shredder_on_pressure: List<(Str, Str)> = [
+  samples.pressure_stage,
+  (`"below_bar": 59`, `"below_bar": 59.99`),
+  (`"second": ["shredder", `, `"steam": ["shredder"], "second": [`),
+]
 
 test "the extremes agree with the plain model's to 0.01 Hz and 0.01 bar" (
   a: Dispatch,
@@ -89,12 +101,16 @@ test "the extremes agree with the plain model's to 0.01 Hz and 0.01 bar" (
   tripped: Position?,
   mill_mw: MillLoad?,
   is_50_hz: Bool,
+  steam: LoadSteam,
+  has_pressure_stage: Bool,
 ) {
   set_time_limit(120s)
   load_mw = if mill_mw is some(mw) { ", \"load_mw\": \{\"mill\": {mw}}" } else { "" }
   frequency: List<(Str, Str)> = if is_50_hz { at_50_hz } else { [] }
+  stages: List<(Str, Str)> = if has_pressure_stage { shredder_on_pressure } else { [] }
   mill = samples.varied(
-    frequency + [
+    frequency + stages + [
+      (`"mw": 3`, "\"mw\": 3, \"steam_t_per_h\": {steam}"),
       (`"A": 6, "B": 4}`, "\"A\": {a}, \"B\": {b}}{load_mw}"),
       (`5, "speed_exponent": 0`, "5, \"inertia_s\": 1.5, \"speed_exponent\": {exponent}"),
       (`bar": 1000`, `bar": 100`),

@@ -41,7 +41,13 @@ fn Unit.asked_mw(self, speed: F64) -> F64 {
 }
 
 // A load that is connected and running.
-data Feeder { position: Size, mw: F64, stored_mj: F64, speed_exponent: SpeedExponent }
+data Feeder {
+  position: Size,
+  mw: F64,
+  stored_mj: F64,
+  speed_exponent: SpeedExponent,
+  steam_t_per_h: F64,
+}
 
 // What some feeders add up to.
 data Demand { mw_by_exponent: [F64; 4], stored_mj: F64 }
@@ -109,7 +115,13 @@ pub fn Plant.new(mill: Study, case: Case) -> Plant {
 
     // A lightly loaded motor has the same rotor, so inertia goes by the load's own `mw`.
     stored_mj = load.inertia_s * F64(load.mw)
-    feeders.push(Feeder { position, mw, stored_mj, speed_exponent: load.speed_exponent })
+    feeders.push(Feeder {
+      position,
+      mw,
+      stored_mj,
+      speed_exponent: load.speed_exponent,
+      steam_t_per_h: case.load_steam_t_per_h[position],
+    })
   }
 
   var plant = Plant {
@@ -152,13 +164,17 @@ pub fn Plant.trip_generator(edit self, position: Size) {
   }
 }
 
-// The load's motors take their inertia with them.
+// The load takes its motors' inertia with it, and its part of the process steam.
 pub fn Plant.shed_load(edit self, position: Size) {
   claim every at: Size {
     @has_load(at) == ((old self).has_load(at) and at != position)
   }
 
   claim every at: Size { @has_generator(at) == (old self).has_generator(at) }
+
+  if @feeders.first_where(feeder => feeder.position == position) is some(shed) {
+    @process_t_per_h -= shed.steam_t_per_h
+  }
 
   @feeders.retain(feeder => feeder.position != position)
   @demand = Demand(@feeders)

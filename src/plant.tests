@@ -113,3 +113,18 @@ test "a plant that changes to longer steps in mid-swing keeps to the same path" 
     expect is_near(coarse.hz(), fine.hz(), 0.01) and is_near(coarse.bar, fine.bar, 0.01)
   }
 }
+
+test "a load's steam is part of the process steam, and goes once if the load was running" {
+  (fields, freed) = each(
+    ("", 10.0),
+    (`, "load_mw": {"mill": 0.5}`, 10.0),
+    (`, "load_steam_t_per_h": {"mill": 36}`, 36.0),
+    (`, "load_steam_t_per_h": {"mill": 50}, "load_mw": {"mill": 0}`, 0.0),
+  )
+  var plant = start([(`"weight": 5`, `"steam_t_per_h": 10`), ("36}", "36{fields}}")])
+  expect plant.drawn_t_per_h() == 90.0
+  for _ in 0..2 {
+    plant.shed_load(1)
+    expect plant.drawn_t_per_h() == 90.0 - freed
+  }
+}

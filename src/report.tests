@@ -20,11 +20,17 @@ test "any value at the end of its range is refused, or gives a report of plain n
     ("max_hz", "63"),
     ("min_bar", "50"),
     ("below_hz", "59"),
+    ("below_bar", "59"),
+    ("steam_t_per_h", "0"),
     ("delay_ms", "100"),
     ("breaker_ms", "50"),
   )
   extreme = each("0", "0.001", "1000000")
-  mill = varied([("\"{name}\": {value}", "\"{name}\": {extreme}")]) catch study.Invalid(_) {
+  mill = varied([
+    samples.pressure_stage,
+    (`"weight": 5`, `"weight": 5, "steam_t_per_h": 0`),
+    ("\"{name}\": {value}", "\"{name}\": {extreme}"),
+  ]) catch study.Invalid(_) {
     return
   }
 

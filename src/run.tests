@@ -312,3 +312,16 @@ test "a pressure stage that is timing at the end, or will pick up after it, fail
   early = outcome(irrigation_on_pressure + [("20000", "8000")])
   expect early.failures == [:about_to_shed] and early.protection.relay_events.is_empty()
 }
+
+test "a stage of either kind frees its load's steam" {
+  // With the irrigation gone, the mill needs 90 t/h less whatever steam went with it.
+  short_of_steam = [
+    (`"A": 6`, `"A": 5`),
+    (`"max_t_per_h": 200`, `"max_t_per_h": 86`),
+    (`"below_bar": 59`, each(`"below_bar": 59`, `"below_hz": 59.8`)),
+  ]
+  edits = irrigation_on_pressure + short_of_steam
+  expect outcome(edits).failures == [:steam_running_out]
+  ran = outcome(edits + [(`"mw": 2`, `"mw": 2, "steam_t_per_h": 10`)])
+  expect ran.survives() and ran.disruption == 2
+}

@@ -48,6 +48,7 @@ data CaseEntry is Json {
   name: Name,
   generation_mw: Map<Text, Amount>,
   load_mw: Map<Text, Megawatts> = Map(),
+  load_steam_t_per_h: Map<Text, F64> = Map(),
   process_steam_t_per_h: Amount,
   boiler_max_t_per_h: Positive? = none,
 }
@@ -91,12 +92,15 @@ pub data Case {
   name: Text,
   generation_mw: List<F64?>,  // None for a generator that is stopped.
   load_mw: List<Megawatts>,
+  load_steam_t_per_h: List<F64>,  // A load takes this only if it's running.
   process_steam_t_per_h: F64,
   boiler_max_t_per_h: F64,
 }
 
 pub spec fn Case.lines_up_with(self, generators: [Generator], loads: [Load]) -> Bool {
-  @generation_mw.size == generators.size and @load_mw.size == loads.size
+  @generation_mw.size == generators.size
+    and @load_mw.size == loads.size
+    and @load_steam_t_per_h.size == loads.size
 }
 
 spec fn Case.is_as_entered(self, file: StudyFile, entry: CaseEntry) -> Bool {
@@ -107,7 +111,13 @@ spec fn Case.is_as_entered(self, file: StudyFile, entry: CaseEntry) -> Bool {
     and (every at, generator in file.generators {
       identical(@generation_mw[at], entry.generation_mw.get(generator.name))
     })
-    and every at, load in file.loads { @load_mw[at] == (entry.load_mw.get(load.name) else load.mw) }
+    and every at, load in file.loads {
+      @load_mw[at] == (entry.load_mw.get(load.name) else load.mw)
+        and identical(
+          @load_steam_t_per_h[at],
+          entry.load_steam_t_per_h.get(load.name) else load.steam_t_per_h,
+        )
+    }
 }
 
 pub type Study {
@@ -173,6 +183,10 @@ pub fn parse(text: Str) -> Study {
   check_names("cases", file.cases.map(entry => entry.name))
   check_names("tables", file.tables.map(entry => entry.name))
   check_limits(file)
+  for load in file.loads {
+    check(load.steam_t_per_h >= 0.0, "load \"{load.name}\": steam_t_per_h must be 0 or more")
+  }
+
   stages = file.stages.map(entry => resolve_stage(file, entry))
   check_times(file)
   check(not file.cases.is_empty(), "cases: there has to be at least one")
@@ -331,6 +345,11 @@ fn resolve_case(file: StudyFile, entry: CaseEntry) -> Case {
     check(file.loads.any(load => load.name == name), "{place}: no load is named \"{name}\"")
   }
 
+  for name, t_per_h in entry.load_steam_t_per_h {
+    check(file.loads.any(load => load.name == name), "{place}: no load is named \"{name}\"")
+    check(t_per_h >= 0.0, "{place}: load_steam_t_per_h of \"{name}\" must be 0 or more")
+  }
+
   // Every run starts from a steady state, which the boiler has to be able to hold.
   boiler_max_t_per_h = entry.boiler_max_t_per_h else file.boiler.max_t_per_h
   check(
@@ -341,13 +360,33 @@ fn resolve_case(file: StudyFile, entry: CaseEntry) -> Case {
 
   check_step(file, "{place}: the boiler", file.boiler.fastest_response_s(boiler_max_t_per_h))
 
-  Case {
+  case = Case {
     name: entry.name,
     generation_mw: file.generators.map(generator => entry.generation_mw.get(generator.name)),
     load_mw: file.loads.map(load => entry.load_mw.get(load.name) else load.mw),
+    load_steam_t_per_h: file.loads.map(
+      load => entry.load_steam_t_per_h.get(load.name) else load.steam_t_per_h
+    ),
     process_steam_t_per_h: entry.process_steam_t_per_h,
     boiler_max_t_per_h,
   }
+
+  check_load_steam(place, case)
+  case
+}
+
+// The loads' steam is part of the process steam, so shedding them can't free more than there is.
+fn check_load_steam(place: Str, case: Case) {
+  var total = 0.0
+  for at, mw in case.load_mw {
+    if mw != 0 { total += case.load_steam_t_per_h[at] }
+  }
+
+  check(
+    total <= case.process_steam_t_per_h + equipment.rounding,
+    "{place}: its running loads take {total.to_fixed(3)} t/h of steam, "
+      + "which is more than its process_steam_t_per_h of {case.process_steam_t_per_h}",
+  )
 }
 
 fn resolve_table(file: StudyFile, entry: TableEntry) -> NamedTable {

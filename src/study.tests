@@ -18,6 +18,7 @@ test "the defaults are those in the README" {
   expect mill.generator_trip_ms == 0 and mill.limits.settled_for_ms == 2000
   load = mill.loads[0]
   expect load.weight == 1 and load.inertia_s == 0.0 and load.speed_exponent == 1
+  expect mill.cases[0].load_steam_t_per_h == [0.0, 0.0, 0.0, 0.0]
 }
 
 test "a mistake in a value is reported with its line" {
@@ -138,4 +139,31 @@ test "a stage has one setting, and a pressure is between the limit and the setpo
     expect refusal(`hz": 59`, "bar\": {bar}")
       == `stage "first": below_bar must be above min_bar and below setpoint_bar`
   }
+}
+
+test "a case overrides a load's steam by name" {
+  mill = varied([
+    (`"mw": 3`, `"mw": 3, "steam_t_per_h": 7`),
+    ("36}", `36, "load_steam_t_per_h": {"irrigation": 2.5, "mill": 0}}`),
+  ])
+  expect mill.cases[0].load_steam_t_per_h == [0.0, 0.0, 7.0, 2.5]
+  expect refusal("36}", `36, "load_steam_t_per_h": {"fan": 1}}`)
+    == `case "crush": no load is named "fan"`
+}
+
+test "a load's steam is never negative" {
+  steam = each("-0.001", `"NaN"`)
+  expect refusal(`"weight": 5`, "\"steam_t_per_h\": {steam}")
+    == `load "mill": steam_t_per_h must be 0 or more`
+  expect refusal("36}", "36, \"load_steam_t_per_h\": \{\"mill\": {steam}}}")
+    == `case "crush": load_steam_t_per_h of "mill" must be 0 or more`
+}
+
+test "the running loads' steam may add up to the process steam, but no more" {
+  steam = `"load_steam_t_per_h": {"pumps": 0.1, "mill": 0.2}}`
+  expect refusal("36}", "0.3, {steam}") == "accepted"
+  expect refusal("36}", "0.299, {steam}")
+    == `case "crush": its running loads take 0.300 t/h of steam, `
+      + "which is more than its process_steam_t_per_h of 0.299"
+  expect refusal("36}", `0.1, "load_mw": {"mill": 0}, ` + steam) == "accepted"
 }
