@@ -15,10 +15,10 @@ pub type Breakers { pub readonly table: Table, pub readonly sheds: List<Shed> = 
     every earlier in 0..later { @sheds[earlier].load != @sheds[later].load }
   }
 
-  // A load is shed only by its own stage in the table, and never if it's essential.
+  // A load is shed only by a stage that lists it, and never if it's essential.
   claim every shed in @sheds {
-    shed.load < @table.stage_of.size
-      and @table.stage_of[shed.load] == shed.stage
+    shed.load < @table.stages_of.size
+      and @table.stages_of[shed.load].has(shed.stage)
       and not @table.is_essential[shed.load]
   }
 
@@ -28,8 +28,8 @@ pub spec fn Breakers.has_shed(self, load: Int, by_step: Int) -> Bool {
 
 // Whether every load that the table gives to the stage had gone by this step.
 pub spec fn Breakers.has_opened(self, stage: Int, by_step: Int) -> Bool {
-  every load, assigned in @table.stage_of {
-    if assigned is some(own) and own == stage { @has_shed(load, by_step) }
+  every load, assigned in @table.stages_of {
+    if assigned.has(stage) { @has_shed(load, by_step) }
   }
 }
 
@@ -148,7 +148,7 @@ pub type Protection {
 
   // Every stage that has loads is in service.
   claim every stage in 0..@stages.size {
-    if any assigned in @breakers.table.stage_of { assigned is some(own) and own == stage } {
+    if any assigned in @breakers.table.stages_of { assigned.has(stage) } {
       any channel in @channels { channel.stage == stage }
     }
   }
@@ -165,7 +165,7 @@ pub fn Protection.new(stages: [Stage], table: Table, step_ms: Size) -> Protectio
 
   var channels = List<Channel>()
   for at, stage in stages {
-    if not table.stage_of.has(at) { continue }
+    if not table.stages_of.any(assigned => assigned.has(at)) { continue }
     channels.push(Channel {
       stage: at,
       quantity: stage.quantity,
@@ -182,7 +182,8 @@ pub fn Protection.new(stages: [Stage], table: Table, step_ms: Size) -> Protectio
   }
 }
 
-// Gives each relay this step's reading, and opens the breakers that are due.
+// Gives each relay this step's reading, and opens the breakers that are due. The stages act in the
+// study's order, which settles who sheds a load that is due on two of them.
 pub fn Protection.read(edit self, step: Int, reading: Reading) {
   proved require step == @readings.size
   claim identical(@readings, old @readings + [reading])

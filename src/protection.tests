@@ -76,3 +76,48 @@ test "each stage reads its own quantity, and not the other" {
   for step in 0..9 { protection.give(step, hz, bar) }
   expect protection.breakers.sheds == [shed]
 }
+
+// The step at which a stage's breakers open, if its quantity is low at these steps.
+fn opening_step(is_low: [Bool], stage: Stage) -> Int? {
+  delay = stage.delay_ms / 50
+  for trip in delay..is_low.size - stage.breaker_ms / 50 {
+    if not is_low[trip - delay..trip + 1].has(false) { return trip + stage.breaker_ms / 50 }
+  }
+
+  none
+}
+
+test "a load on two stages goes once, with the breakers that open first" (
+  dips: List<(Bool, Bool, Bool)>,
+  is_pressure_first: Bool,
+) {
+  var first_low = List<Bool>(), second_low = List<Bool>()
+  for (is_first_low, is_second_low, is_long) in dips {
+    first_low.grow_by(if is_long { 3 } else { 1 }, is_first_low)
+    second_low.grow_to(first_low.size, is_second_low)
+  }
+
+  // The first stage trips sooner and has slower breakers, so a dip in both is a tie.
+  mill = varied([
+    (if is_pressure_first { `"below_hz": 59` } else { `"below_hz": 58` }, `"below_bar": 58`),
+    (`100, "breaker_ms": 50`, `100, "breaker_ms": 100`),
+    (`["mill"]`, `["mill", "shredder"]`),
+  ])
+  var protection = Protection(mill.stages, mill.tables[0].table, 50)
+  for step in 0..first_low.size {
+    one = if first_low[step] { 57.0 } else { 60.0 }
+    other = if second_low[step] { 57.0 } else { 60.0 }
+    (hz, bar) = if is_pressure_first { (other, one) } else { (one, other) }
+    protection.give(step, hz, bar)
+  }
+
+  opens = [opening_step(first_low, mill.stages[0]), opening_step(second_low, mill.stages[1])]
+  listings: List<(Size, List<Size>)> = [(1, [0]), (2, [0, 1]), (3, [1])]
+  var expected = List<Shed>()
+  for (load, stages) in listings {
+    due = stages.filter_map(stage => Shed { step: try opens[stage], stage, load })
+    if due.min_by(shed => (shed.step, shed.stage)) is some(shed) { expected.push(shed) }
+  }
+
+  expect protection.breakers.sheds == expected.sorted_by(shed => (shed.step, shed.stage))
+}

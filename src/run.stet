@@ -73,11 +73,11 @@ pub fn simulate(mill: Study, scenario: Scenario, table: Table) -> Outcome {
   // The readings are one step apart.
   claim every step, reading in result.watch.readings { reading.ms == step * mill.step_ms }
 
-  // A load goes only by its own stage in this table, and only when that stage's quantity has met
-  // its setting and delay in this run, and the breaker time has passed.
+  // A load goes only by a stage that lists it in this table, and only when that stage's quantity
+  // has met its setting and delay in this run, and the breaker time has passed.
   claim every shed in result.protection.breakers.sheds {
-    shed.load < table.stage_of.size
-      and table.stage_of[shed.load] == shed.stage
+    shed.load < table.stages_of.size
+      and table.stages_of[shed.load].has(shed.stage)
       and shed.is_justified(mill.stages, mill.step_ms, result.watch.readings)
   }
 

@@ -325,3 +325,19 @@ test "a stage of either kind frees its load's steam" {
   ran = outcome(edits + [(`"mw": 2`, `"mw": 2, "steam_t_per_h": 10`)])
   expect ran.survives() and ran.disruption == 2
 }
+
+test "a load's second stage trips, and takes no more megawatts, steam or disruption" {
+  once = [
+    small_drum,
+    pressure_stage,
+    (`"below_bar": 59`, `"below_bar": 59.9`),
+    (`"A": 6`, `"A": 2`),
+    (`"weight": 5`, `"weight": 5, "steam_t_per_h": 10`),
+  ]
+  on_one = outcome(once)
+  on_two = outcome(once + [(`["mill"]`, `["mill"], "steam": ["mill"]`)])
+  expect on_two.protection.relay_events.any(event => event.stage == 2 and event.action is :trips)
+  expect on_two.protection.breakers.sheds == on_one.protection.breakers.sheds
+  expect on_two.shed_mw == 3 and on_two.disruption == 15
+  expect on_two.watch.latest == on_one.watch.latest
+}

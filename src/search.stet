@@ -2,9 +2,9 @@
 // best table that it hasn't yet changed. Any table can be reached in that way, so with a large
 // enough budget it tests them all.
 import parallel
-import ./equipment { Load }
+import ./equipment { Load, Quantity, Stage }
 import ./scenario
-import ./shedding { Table }
+import ./shedding { Stages, Table }
 import ./study { Study }
 import ./trial { Trial }
 
@@ -23,9 +23,22 @@ type Change = moves | swaps
 
 data Lead { trial: Size, change: Change }
 
+// The positions of the stages that read one quantity.
+data Kind { quantity: Quantity, stages: List<Size> }
+
+// Leaves out a kind that the study has no stage of.
+fn kinds_of(stages: [Stage]) -> List<Kind> {
+  Quantity.all
+    .map(quantity => Kind {
+      quantity,
+      stages: positions(stages.size).filter(at => stages[at].quantity == quantity),
+    })
+    .filter(kind => not kind.stages.is_empty())
+}
+
 type Search {
   budget: Budget,
-  seen: Set<List<Size?>> = Set(),
+  seen: Set<List<Stages>> = Set(),
   untested: List<Table> = [],
   is_cut_short: Bool = false,
   loads: ProofOnly<List<Load>>,
@@ -65,8 +78,9 @@ pub fn explore(mill: Study, budget: Budget) -> Findings {
     loads: proof_only(mill.loads),
   }
 
-  for named in mill.tables { _ = search.seen.add(named.table.stage_of) }
-  search.propose_starts(mill)
+  for named in mill.tables { _ = search.seen.add(named.table.stages_of) }
+  kinds = kinds_of(mill.stages)
+  search.propose_starts(mill, kinds)
 
   var trials = List<Trial>(), leads = Heap<Lead>()
   loop {
@@ -98,10 +112,14 @@ pub fn explore(mill: Study, budget: Budget) -> Findings {
     lead = leads.pop((a, b) => is_ahead(trials, a, b)) else break
     match lead.change {
       :moves => {
-        search.propose_moves(trials[lead.trial].table, mill.stages.size)
+        for kind in kinds { search.propose_moves(trials[lead.trial].table, kind) }
         leads.push(Lead { ..lead, change: :swaps }, (a, b) => is_ahead(trials, a, b))
       }
-      :swaps => search.propose_swaps(trials[lead.trial].table)
+      :swaps => {
+        for kind in kinds {
+          search.propose_swaps(trials[lead.trial].table, kind.quantity)
+        }
+      }
     }
   }
 
@@ -123,56 +141,59 @@ fn is_ahead(trials: [Trial], a: Lead, b: Lead) -> Bool {
 fn Search.propose(edit self, table: Table) {
   proved require table.is_for(@loads)
 
-  if @seen.has(table.stage_of) { return }
+  if @seen.has(table.stages_of) { return }
   if @seen.size >= @budget {
     @is_cut_short = true
     return
   }
 
-  _ = @seen.add(table.stage_of)
+  _ = @seen.add(table.stages_of)
   @untested.push(table)
 }
 
 // The tables that an engineer would try first: nothing, and then more and more of the loads with
-// the lowest weights, either spread over the stages or all on the one that acts first.
-fn Search.propose_starts(edit self, mill: Study) {
+// the lowest weights, either spread over the stages or all on the one that acts first. They go on
+// the frequency stages, and then on the pressure stages as well.
+fn Search.propose_starts(edit self, mill: Study, kinds: [Kind]) {
   proved require identical(@loads, mill.loads)
   claim (old @untested).is_prefix_of(@untested)
 
   @propose(Table.empty(mill.loads))
-  if mill.stages.is_empty() { return }
+  if kinds.is_empty() { return }
 
-  stages =
-    positions(mill.stages.size).sorted_by(at => (-mill.stages[at].below, mill.stages[at].delay_ms))
   loads = sheddable(Table.empty(mill.loads)).sorted_by(at => mill.loads[at].weight)
   for count in 1..=loads.size {
-    for stage_count in [stages.size, 1] {
+    for is_spread in [true, false] {
       var table = Table.empty(mill.loads)
-      for rank, load in loads[..count] {
-        place(edit table, load, stages[rank * stage_count / count])
-      }
+      for kind in kinds {
+        stages = kind.stages.sorted_by(at => (-mill.stages[at].below, mill.stages[at].delay_ms))
+        stage_count = if is_spread { stages.size } else { 1 }
+        for rank, load in loads[..count] {
+          place(edit table, load, kind.quantity, stages[rank * stage_count / count])
+        }
 
-      @propose(table)
+        @propose(table)
+      }
     }
   }
 }
 
-// Puts one load on another stage, or takes it out.
-fn Search.propose_moves(edit self, table: Table, stage_count: Size) {
+// Puts one load on another stage of this kind, or takes it off them.
+fn Search.propose_moves(edit self, table: Table, kind: Kind) {
   proved require table.is_for(@loads)
 
   for load in sheddable(table) {
-    for stage in 0..=stage_count {
+    for at in 0..=kind.stages.size {
       if @is_cut_short { return }
       var moved = table
-      place(edit moved, load, if stage < stage_count { stage } else { none })
+      place(edit moved, load, kind.quantity, kind.stages.get(at))
       @propose(moved)
     }
   }
 }
 
-// Has two loads change places.
-fn Search.propose_swaps(edit self, table: Table) {
+// Has two loads change places on the stages that read this quantity.
+fn Search.propose_swaps(edit self, table: Table, quantity: Quantity) {
   proved require table.is_for(@loads)
 
   loads = sheddable(table)
@@ -180,8 +201,8 @@ fn Search.propose_swaps(edit self, table: Table) {
     for other in loads[..at] {
       if @is_cut_short { return }
       var swapped = table
-      place(edit swapped, one, table.stage_of[other])
-      place(edit swapped, other, table.stage_of[one])
+      place(edit swapped, one, quantity, table.stages_of[other].on(quantity))
+      place(edit swapped, other, quantity, table.stages_of[one].on(quantity))
       @propose(swapped)
     }
   }
@@ -190,9 +211,11 @@ fn Search.propose_swaps(edit self, table: Table) {
 fn positions(count: Size) -> List<Size> { List.filled_by(count, at => at) }
 
 fn sheddable(table: Table) -> List<Size> {
-  positions(table.stage_of.size).filter(load => not table.is_essential[load])
+  positions(table.stages_of.size).filter(load => not table.is_essential[load])
 }
 
-fn place(edit table: Table, load: Size, stage: Size?) {
-  table.assign(load, stage) catch _ { panic("the search only moves loads that aren't essential") }
+fn place(edit table: Table, load: Size, quantity: Quantity, stage: Size?) {
+  table.assign(load, quantity, stage) catch _ {
+    panic("the search only moves loads that aren't essential")
+  }
 }

@@ -1,5 +1,5 @@
 import ./run
-import ./samples { varied }
+import ./samples { pressure_stage, varied }
 import ./scenario { Scenario }
 
 // The least disruption of any survivor, found by plain loops over the small mill's 27 tables.
@@ -8,9 +8,9 @@ fn least_disruption(mill: Study) -> Int? {
   choices: List<Size?> = [none, 0, 1]
   for code in 0..27 {
     var table = Table.empty(mill.loads), total = 0, survives = true
-    table.assign(1, choices[code % 3])
-    table.assign(2, choices[code / 3 % 3])
-    table.assign(3, choices[code / 9])
+    table.assign(1, :frequency, choices[code % 3])
+    table.assign(2, :frequency, choices[code / 3 % 3])
+    table.assign(3, :frequency, choices[code / 9])
     for tripped in choices {
       outcome = run.simulate(mill, Scenario { case: 0, tripped }, table)
       survives = survives and outcome.survives()
@@ -45,7 +45,7 @@ test "with budget enough, it finds what trying every table finds" (
   findings = explore(mill, 27)
   best = findings.trials[findings.best]
   expect findings.is_exhaustive and findings.tested == 27 and findings.trials.size == 27
-  expect findings.trials.all(tested => tested.table.stage_of[0] is none)
+  expect findings.trials.all(tested => tested.table.stages_of[0] == Stages {})
   expect least_disruption(mill) == if best.failed == 0 { best.disruption.units } else { none }
 }
 
@@ -54,7 +54,7 @@ test "the budget is kept, and the engineer's table is tested first" {
   budget: Budget = each(1, 2, 10, 26)
   findings = explore(mill, budget)
   expect findings.trials.size == budget and not findings.is_exhaustive
-  expect findings.trials[0].table.stage_of == mill.tables[0].table.stage_of
+  expect findings.trials[0].table.stages_of == mill.tables[0].table.stages_of
 }
 
 test "if every load is essential, the only table is the empty one" {
@@ -71,4 +71,34 @@ test "with no stages, the only table is the empty one" {
   ])
   findings = explore(mill, 100)
   expect findings.is_exhaustive and findings.tested == 1 and findings.trials[0].failed == 2
+}
+
+test "with budget enough, it tests each choice of a frequency and a pressure stage once" {
+  // Each of the three stages is of either kind, and two loads can be shed.
+  mill = varied([
+    pressure_stage,
+    (`"below_bar": 59`, each(`"below_bar": 57`, `"below_hz": 57`)),
+    (`"below_hz": 58`, each(`"below_bar": 58`, `"below_hz": 58`)),
+    (`"below_hz": 59`, each(`"below_bar": 59`, `"below_hz": 59`)),
+    (`false, "weight": 5`, "true"),
+    (`["mill"]`, "[]"),
+    ("20000", `8000, "step_ms": 20`),
+  ])
+
+  // Any three sets of the two loads make a table, unless two of one kind share a load.
+  sets: List<List<Size>> = [[], [2], [3], [2, 3]]
+  var expected = List<List<List<Size>>>()
+  for code in 0..64 {
+    rows: List<List<Size>> = [sets[code % 4], sets[code / 4 % 4], sets[code / 16]]
+    is_listed_twice = [(0, 1), (0, 2), (1, 2)].any(((a, b)) => {
+      mill.stages[a].quantity == mill.stages[b].quantity and rows[a].any(load => rows[b].has(load))
+    })
+
+    if not is_listed_twice { expected.push(rows) }
+  }
+
+  findings = explore(mill, 64)
+  tested = findings.trials.map(each => List.filled_by(3, stage => each.table.loads_of(stage)))
+  expect findings.is_exhaustive and findings.tested == expected.size
+  expect tested.sorted() == expected.sorted()
 }

@@ -69,21 +69,23 @@ spec fn NamedTable.is_as_entered(self, file: StudyFile, entry: TableEntry) -> Bo
 }
 
 spec fn has_only_listed(table: Table, file: StudyFile, entry: TableEntry) -> Bool {
-  table.stage_of.size == file.loads.size and every at, load in file.loads {
-    if table.stage_of[at] is some(stage) {
-      stage < file.stages.size
-        and entry.shed.get(file.stages[stage].name) is some(names)
-        and names.has(load.name)
+  table.stages_of.size == file.loads.size and every at, load in file.loads {
+    every quantity: Quantity {
+      if table.stages_of[at].on(quantity) is some(stage) {
+        stage < file.stages.size
+          and (file.stages[stage].below_bar is not none) == (quantity is :pressure)
+          and entry.shed.get(file.stages[stage].name) is some(names)
+          and names.has(load.name)
+      }
     }
   }
 }
 
 spec fn sheds(table: Table, file: StudyFile, stage_name: Str, load_name: Str) -> Bool {
-  table.stage_of.size == file.loads.size and any at, load in file.loads {
-    load.name == load_name
-      and table.stage_of[at] is some(stage)
-      and stage < file.stages.size
-      and file.stages[stage].name == stage_name
+  table.stages_of.size == file.loads.size and any at, load in file.loads {
+    load.name == load_name and any position, stage in file.stages {
+      stage.name == stage_name and table.stages_of[at].has(position)
+    }
   }
 }
 
@@ -204,7 +206,7 @@ pub fn parse(text: Str) -> Study {
     loads: file.loads,
     stages,
     cases,
-    tables: file.tables.map(entry => resolve_table(file, entry)),
+    tables: file.tables.map(entry => resolve_table(file, stages, entry)),
   }
 }
 
@@ -389,7 +391,9 @@ fn check_load_steam(place: Str, case: Case) {
   )
 }
 
-fn resolve_table(file: StudyFile, entry: TableEntry) -> NamedTable {
+fn resolve_table(file: StudyFile, stages: [Stage], entry: TableEntry) -> NamedTable {
+  proved require stages.size == file.stages.size
+    and every at, stage in stages { file.stages[at].describes(stage) }
   claim if succeeds {
     result.table.is_for(file.loads) and result.is_as_entered(file, entry)
   }
@@ -399,11 +403,12 @@ fn resolve_table(file: StudyFile, entry: TableEntry) -> NamedTable {
   for stage_name, load_names in entry.shed {
     stage = file.stages.find_where(stage => stage.name == stage_name)
       else fail Invalid { message: "{place}: no stage is named \"{stage_name}\"" }
+    quantity = stages[stage].quantity
     for name in load_names {
       load = file.loads.find_where(load => load.name == name)
         else fail Invalid { message: "{place}: no load is named \"{name}\"" }
-      check(table.stage_of[load] is none, "{place}: \"{name}\" is listed twice")
-      table.assign(load, stage) catch shedding.EssentialLoad(_) {
+      check(table.stages_of[load].on(quantity) is none, "{place}: \"{name}\" is listed twice")
+      table.assign(load, quantity, stage) catch shedding.EssentialLoad(_) {
         fail Invalid { message: "{place}: \"{name}\" is essential, and can't be shed" }
       }
     }

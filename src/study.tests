@@ -1,7 +1,9 @@
 import ./samples { small_mill, varied }
 
-fn refusal(from: Str, to: Str) -> Text {
-  _ = varied([(from, to)]) catch Invalid(e) { return e.message }
+fn refusal(from: Str, to: Str) -> Text { refusal_of([(from, to)]) }
+
+fn refusal_of(edits: [(Str, Str)]) -> Text {
+  _ = varied(edits) catch Invalid(e) { return e.message }
   "accepted"
 }
 
@@ -106,10 +108,10 @@ test "weights whose total could overflow are refused" {
     == "loads: the weights are too large to add up"
 }
 
-test "a table gives each load one stage at most, and an essential load none" {
+test "a table gives each load one frequency stage at most, and an essential load none" {
   table = varied([]).tables[0].table
-  expect table.stage_of == [none, 0, 1, 1]
-  expect table.loads_of(1) == [2, 3] and table.load_count() == 3
+  expect table.stages_of.map(stages => stages.frequency) == [none, 0, 1, 1]
+  expect table.loads_of(1) == [2, 3] and table.listing_count() == 3
   expect refusal(`["mill"]`, `["pumps"]`)
     == `table "installed": "pumps" is essential, and can't be shed`
   expect refusal(`["mill"]`, `["shredder"]`) == `table "installed": "shredder" is listed twice`
@@ -166,4 +168,17 @@ test "the running loads' steam may add up to the process steam, but no more" {
     == `case "crush": its running loads take 0.300 t/h of steam, `
       + "which is more than its process_steam_t_per_h of 0.299"
   expect refusal("36}", `0.1, "load_mw": {"mill": 0}, ` + steam) == "accepted"
+}
+
+test "a load may be on one stage of each kind, unless it is essential" {
+  on_both = [samples.pressure_stage, (`["mill"]`, `["mill"], "steam": ["mill"]`)]
+  table = varied(on_both).tables[0].table
+  expect table.loads_of(0) == [1] and table.loads_of(2) == [1] and table.listing_count() == 4
+  (from, to, reason) = each(
+    (`"below_hz": 59`, `"below_bar": 55`, `"mill" is listed twice`),
+    (`"steam": ["mill"`, `"steam": ["mill", "mill"`, `"mill" is listed twice`),
+    (`"second": [`, `"second": ["mill", `, `"mill" is listed twice`),
+    (`"steam": ["mill"`, `"steam": ["pumps"`, `"pumps" is essential, and can't be shed`),
+  )
+  expect refusal_of(on_both + [(from, to)]) == "table \"installed\": {reason}"
 }

@@ -72,13 +72,13 @@ pub fn of_table(mill: Study, scenarios: [Scenario], table: Table) -> Trial {
   Trial { table, failed, disruption, strain }
 }
 
-// Survivors come first, by disruption and then by how few loads they list. Among tables that fail,
-// the disruption says nothing about which is nearer to surviving, so they go by strain.
+// Survivors come first, by disruption and then by the fewest listings. Among tables that fail, the
+// disruption says nothing about which is nearer to surviving, so they go by strain.
 pub fn Trial.is_better_than(self, other: Trial) -> Bool {
   if @failed != other.failed { return @failed < other.failed }
   if @failed > 0 and @strain != other.strain { return @strain < other.strain }
   if @disruption != other.disruption { return @disruption < other.disruption }
-  @table.load_count() < other.table.load_count()
+  @table.listing_count() < other.table.listing_count()
 }
 
 // The position of the best trial. A tie goes to the earliest.
@@ -90,6 +90,13 @@ pub fn best_of(trials: [Trial]) -> Size {
   claim every trial in trials {
     if trial.failed == 0 {
       trials[result].failed == 0 and trials[result].disruption <= trial.disruption
+    }
+  }
+
+  // No survivor that ties with it has fewer listings.
+  claim every trial in trials {
+    if trial.failed == 0 and trial.disruption == trials[result].disruption {
+      trials[result].table.listing_count() <= trial.table.listing_count()
     }
   }
 

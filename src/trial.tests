@@ -30,3 +30,8 @@ test "a tie goes to the table with fewer loads, and then to the earlier" {
   expect best_of([trial(0, 5), trial(0, 5)]) == 0
   expect best_of([trial(0, 5), Trial { ..trial(0, 5), table: Table.empty(varied([]).loads) }]) == 1
 }
+
+test "in a tie, a load on two stages counts as two" {
+  on_both = varied([samples.pressure_stage, (`["mill"]`, `["mill"], "steam": ["mill"]`)])
+  expect best_of([Trial { ..trial(0, 5), table: on_both.tables[0].table }, trial(0, 5)]) == 1
+}
