@@ -33,6 +33,11 @@ pub spec fn Breakers.has_opened(self, stage: Int, by_step: Int) -> Bool {
   }
 }
 
+// Whether the stage lists a load that neither it nor the load's other stage has shed.
+fn Breakers.has_loads_left(self, stage: Size) -> Bool {
+  @table.loads_of(stage).any(load => not @sheds.any(shed => shed.load == load))
+}
+
 // Opens those of the stage's breakers that are still closed.
 fn Breakers.open(edit self, step: Int, stage: Size) {
   proved require every shed in @sheds { shed.step <= step }
@@ -245,13 +250,16 @@ pub proof fn sheds_when_due(protection: Protection, readings: [Reading], stage: 
 
 // Whether more load may be about to go.
 pub fn Protection.is_busy(self) -> Bool {
-  @channels.any(channel => channel.relay.is_timing() or channel.opens_at is not none)
+  @channels.any(channel => {
+    (channel.relay.is_timing() or channel.opens_at is not none)
+      and @breakers.has_loads_left(channel.stage)
+  })
 }
 
-// The highest setting for this quantity among the stages that still have their loads to shed.
+// The highest setting for this quantity among the stages that still have a load to shed.
 pub fn Protection.next_setting(self, quantity: Quantity) -> F64? {
   @channels
-    .filter(channel => channel.quantity == quantity and not channel.relay.has_tripped)
+    .filter(channel => channel.quantity == quantity and @breakers.has_loads_left(channel.stage))
     .map(channel => channel.relay.below)
     .max()
 }

@@ -341,3 +341,25 @@ test "a load's second stage trips, and takes no more megawatts, steam or disrupt
   expect on_two.shed_mw == 3 and on_two.disruption == 15
   expect on_two.watch.latest == on_one.watch.latest
 }
+
+test "a stage whose loads have all gone stays in the timeline, but doesn't fail the run" {
+  // The first stage sheds the mill at once, and the pressure falls through 59 bar after 3 s.
+  edits = [small_drum, pressure_stage, (`"A": 6`, `"A": 2`)]
+  (from, to, event_count, failure) = each(
+    (`"delay_ms": 200,`, `"delay_ms": 30000,`, 1, Failure.still_shedding),
+    (`"breaker_ms": 100`, `"breaker_ms": 30000`, 2, Failure.still_shedding),
+    ("20000", "3000", 0, Failure.about_to_shed),
+  )
+  gone = outcome(edits + [(from, to), (`["mill"]`, `["mill"], "steam": ["mill"]`)])
+  expect gone.survives()
+  expect gone.protection.relay_events.count(event => event.stage == 2) == event_count
+  left = outcome(edits + [(from, to), (`["mill"]`, `["mill"], "steam": ["mill", "shredder"]`)])
+  expect left.failures == [failure]
+}
+
+test "a frequency stage is let off too, once a pressure stage has shed its loads" {
+  edits = irrigation_on_pressure + [(`59, "delay_ms": 100`, `59.9, "delay_ms": 30000`)]
+  expect outcome(edits + [(`"A": 6`, `"A": 5`)]).failures == [:still_shedding]
+  gone = outcome(edits + [(`"A": 6`, `"A": 5`), (`["mill"]`, `["irrigation"]`)])
+  expect gone.survives() and gone.watch.latest.hz < 59.9
+}
