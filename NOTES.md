@@ -1,7 +1,10 @@
 # Notes
 
 ## Open questions
-None.
+- Should a timeline say "steam pressure falls below 58 bar" or "58.0 bar"? The pressure ticket's fourth
+  case has "58.0", but reports have always had "58", and that ticket keeps them as they are for a study
+  that uses none of it. To meet both, a whole `min_bar` gets ".0" only if the study has a pressure
+  stage. One form for all studies would be simpler.
 
 ## Rules that must always hold
 1. A relay trips only after its own quantity, frequency or pressure, has stayed below its setting for

@@ -114,3 +114,10 @@ test "a pressure stage's row is in bar, with the decimals that its setting needs
   mill = varied([(`"below_hz": 59`, "\"below_bar\": {entered}")])
   expect stage_rows(mill, mill.tables[0].table).map(row => row[1]) == ["Below", shown, "58.00 Hz"]
 }
+
+test "the pressure limit is never rounded, and gains a decimal only with a pressure stage" {
+  (entered, shown) = each(("50", "50.0"), ("50.5", "50.5"), ("50.125", "50.125"))
+  limit = "\"min_bar\": {entered}"
+  expect pressure_limit(varied([(`"min_bar": 50`, limit)])) == entered
+  expect pressure_limit(varied([(`"min_bar": 50`, limit), samples.pressure_stage])) == shown
+}
