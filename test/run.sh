@@ -34,3 +34,28 @@ expect_text out 'Tested 16,384 tables, and there are no others.'
 expect_text out 'This table survives 6 of 6 scenarios, with a disruption of 68.600.'
 expect_exit 0 "$PROGRAM" "$example" --max-tables 200
 expect_text out 'This table survives 6 of 6 scenarios, with a disruption of 68.600.'
+
+# The owner's studies with pressure stages, and the whole report for each.
+studies=$(dirname "$0")/pressure
+expect_report() {
+  name=$1
+  exit_code=$2
+  shift 2
+  expect_exit "$exit_code" "$PROGRAM" "$studies/$name.json" "$@"
+  diff "$studies/$name.out" out
+}
+
+expect_report search 0
+expect_report load_steam 1 --table t
+expect_report too_late 1 --table t
+expect_report same_step 0 --table t
+expect_report end_of_run 1 --table t
+
+expect_refusal() {
+  expect_exit 2 "$PROGRAM" "$studies/$1.json"
+  expect_text err "$2"
+  diff /dev/null out
+}
+
+expect_refusal listed_twice 'table "t": "distillery" is listed twice'
+expect_refusal too_much_steam 'case "startup": its running loads take 30.000 t/h of steam'
