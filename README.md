@@ -29,6 +29,28 @@ The first search begins:
 exit code is 0 if the printed table survives, 1 if it doesn't, and 2 for a mistake in the input or a
 report that couldn't be written. A closed pipe ends the command quietly, with 141.
 
+## Shedding on low steam pressure
+A boiler that is too small can lose its pressure while the frequency stays good. A stage with
+`below_bar` reads the pressure, and a load with `steam_t_per_h` frees that much of the process steam
+when any stage sheds it. Stages act only within `duration_ms`, and pressure takes minutes to fall, so
+**pressure stages need a longer `duration_ms`**, which makes a search slower.
+
+[examples/low_steam.json](examples/low_steam.json) is the same mill, run for five minutes, with a
+boiler that makes only 145 t/h on wet bagasse. A pressure stage saves it, by dropping the distillery
+and its 25 t/h after 124 s. `tmp/main examples/low_steam.json --table proposed` begins:
+
+    Table "proposed"
+      Stage      Below    Delay  Breaker  Sheds
+      81-1    59.00 Hz   100 ms    60 ms  irrigation
+      81-2    58.30 Hz   100 ms    60 ms  distillery
+      81-3    57.60 Hz   100 ms    60 ms  shredder
+      63-1   63.00 bar  2000 ms    60 ms  distillery
+
+    This table survives 6 of 6 scenarios, with a disruption of 75.000.
+
+A load may be on one frequency stage and one pressure stage, and the search chooses both. The load
+goes with the stage whose breakers open first, and in the same step with the earlier in the study.
+
 ## The study file
 Start from a copy of [examples/mill.json](examples/mill.json), whose numbers are made up. A field is
 required unless a default is shown in brackets. Each item of a list also has a `name`.
@@ -39,9 +61,9 @@ required unless a default is shown in brackets. Each item of a list also has a `
 | `limits` | `min_hz` and `max_hz`, where the generators trip; `settled_min_hz`, `settled_max_hz` and `settled_for_ms` (2000), the band to end in; `min_bar` |
 | `boiler` | `setpoint_bar`, `relief_bar`, `storage_kg_per_bar`, `firing_lag_s`, `max_t_per_h` |
 | `generators` | `rated_mva`, `inertia_s` (H, on that rating), `max_mw`, `droop_percent` (on `max_mw`), `governor_lag_s`, `turbine_lag_s`, `steam_t_per_mwh` |
-| `loads` | `mw`, `essential`, `weight` (1), `inertia_s` (0; the motors' H, on `mw`), and `speed_exponent` (1): 0 for constant power, 1 for constant torque, up to 3 for fans and pumps |
-| `stages` | `below_hz`, `delay_ms`, `breaker_ms` |
-| `cases` | `generation_mw` for each running generator, `process_steam_t_per_h`, `load_mw` for any load that differs from its `mw`, `boiler_max_t_per_h` (the boiler's) |
+| `loads` | `mw`, `essential`, `weight` (1), `inertia_s` (0; the motors' H, on `mw`), `steam_t_per_h` (0; its part of the process steam), and `speed_exponent` (1): 0 for constant power, 1 for constant torque, up to 3 for fans and pumps |
+| `stages` | either `below_hz` or `below_bar`, which is between `min_bar` and `setpoint_bar`; `delay_ms`, `breaker_ms` |
+| `cases` | `generation_mw` for each running generator, `process_steam_t_per_h`, `load_mw` and `load_steam_t_per_h` for any load that differs from its `mw` or `steam_t_per_h`, `boiler_max_t_per_h` (the boiler's) |
 | `tables` (none) | your own tables: `shed` lists the loads of each stage |
 
 ## What survives
@@ -54,6 +76,7 @@ that would have held, so a longer `duration_ms` may clear one or raise one.
 A scenario that passes all that is followed for ten more minutes, which aren't in the extremes or the
 timeline. It fails if, in that time, the pressure falls below `min_bar`, the frequency leaves the
 settled band or another stage picks up, or if the mill then draws more steam than the boiler can make.
+A stage whose loads have all been shed never fails a scenario by timing or by picking up.
 
 A long `step_ms` makes the relays late. So the printed table, and in a search each of your own, is
 run again in steps of 1 ms. If it survives at one step and fails at the other, the study is refused,
@@ -70,10 +93,11 @@ connected generators and motors, and p is the pressure as a fraction of the setp
   power follows valve × p through a second lag. Nothing resets the frequency to nominal.
 - **Steam:** storage × d(bar)/dt = steam made − steam drawn. The turbines and the process draw in
   proportion to p. The firing follows the draw and corrects the pressure, through its lag and up to
-  its maximum. Safety valves hold the pressure at `relief_bar`.
+  its maximum. Safety valves hold the pressure at `relief_bar`. Shedding a running load takes its
+  steam out of the process steam.
 
-It leaves out voltage, motor stalling, drum level and the exhaust steam header, and shedding a load
-doesn't change the process steam. Use it to screen tables, ahead of a full protection study.
+It leaves out voltage, motor stalling, drum level and the exhaust steam header. Use it to screen
+tables, ahead of a full protection study.
 
 ## What is proved, and what is tested
 Proved, for every study:
