@@ -170,7 +170,7 @@ pub fn Protection.new(stages: [Stage], table: Table, step_ms: Size) -> Protectio
 
   var channels = List<Channel>()
   for at, stage in stages {
-    if not table.stages_of.any(assigned => assigned.has(at)) { continue }
+    if table.loads_of(at).is_empty() { continue }
     channels.push(Channel {
       stage: at,
       quantity: stage.quantity,

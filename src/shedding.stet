@@ -14,7 +14,7 @@ pub fn Stages.on(self, quantity: Quantity) -> Size? {
   }
 }
 
-pub fn Stages.has(self, stage: Int) -> Bool {
+pub spec fn Stages.has(self, stage: Int) -> Bool {
   (@frequency is some(own) and own == stage) or (@pressure is some(own) and own == stage)
 }
 
@@ -82,12 +82,12 @@ pub fn Table.loads_of(self, stage: Size) -> List<Size> {
   claim every load in result { load < @stages_of.size and @stages_of[load].has(stage) }
   claim every load in result { not @is_essential[load] }
   claim every load, assigned in @stages_of {
-    result.has(load) == (assigned.frequency == stage or assigned.pressure == stage)
+    if assigned.has(stage) { result.has(load) }
   }
 
   var loads = List<Size>()
   for load, assigned in @stages_of {
-    if assigned.has(stage) { loads.push(load) }
+    if assigned.frequency == stage or assigned.pressure == stage { loads.push(load) }
   }
 
   loads
