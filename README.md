@@ -104,14 +104,17 @@ Proved, for every study:
 - **Reading.** A study that is accepted has every case in the file, each with the numbers entered for
   it, and the file's times, `nominal_hz`, limits, boiler, generators, loads and stages. Each of your
   own tables has just the loads that you listed, on the stages where you listed them.
-- **Relays.** In a run, a relay trips only after every reading of that run's frequency over its own
-  stage's delay has been below that stage's setting. The stage's loads go one breaker time after that
-  first happens, no sooner and no later, unless the run has ended. Both times are rounded up to whole
-  steps. No load is shed twice, or by any stage but its own.
+- **Relays.** In a run, a relay trips only after every reading of its own quantity, that run's
+  frequency or pressure, over its stage's delay has been below that stage's setting. The stage sheds
+  those of its loads that are left one breaker time after that first happens, no sooner and no later,
+  unless the run has ended. Both times are rounded up to whole steps. No load is shed twice, even if
+  it is on two stages, or by a stage that doesn't list it.
 - **Essential loads.** A load that the study file marks essential is in no table that is read,
   searched, run or handed to the report, and no run sheds it.
 - **What is connected.** The model disconnects a load when its breaker opens, and the scenario's
   generator at the trip time, and nothing else. The trip comes before the last `settled_for_ms`.
+- **Steam.** At each step, the process steam is the case's, less the steam of each running load that
+  has been shed, taken off once.
 - **Surviving.** A run that survives has a reading for every step to its end. None is below `min_bar`
   or outside `min_hz` to `max_hz`, and none in the last `settled_for_ms` is outside the settled band.
 - **Extremes.** A run's lowest and highest frequency and lowest pressure are those of its readings.
@@ -133,8 +136,10 @@ compiler couldn't prove safe are checked as the command runs.
 Only tested:
 - The physics, and setting it up from the study's numbers: against results worked out by hand, and to
   0.01 Hz and 0.01 bar against a separate Runge-Kutta model of a small mill, at 50 and 60 Hz and with
-  a case's `load_mw`. That is at the default step, and the model sheds each load when the run did, so
-  it leaves out the error in the relays' timing. Nothing has been compared with a real mill.
+  a case's `load_mw` and loads that free steam. That is at the default step, and the model sheds each
+  load when the run did, so it leaves out the error in the relays' timing. Nothing has been compared
+  with a real mill.
+- Which stage sheds a load when the breakers of both its stages open in the same step.
 - The defaults, and which files are accepted.
 - That a run fails only for a good reason, which reason is given, and the checks for trouble after
   the end of a run. The ten further minutes are tested against runs that are that much longer.

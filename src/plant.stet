@@ -63,7 +63,7 @@ pub type Plant {
   step_s: F64,
   boiler: Boiler,
   boiler_max_t_per_h: F64,
-  process_t_per_h: F64,
+  pub readonly process_t_per_h: F64,
   firing_share: F64,
   units: List<Unit>,
   feeders: List<Feeder>,
@@ -83,6 +83,14 @@ pub spec fn Plant.has_load(self, position: Int) -> Bool {
   any feeder in @feeders { feeder.position == position }
 }
 
+// Whether each connected load has the steam that the case gives it.
+pub spec fn Plant.has_load_steam_of(self, case: Case) -> Bool {
+  every feeder in @feeders {
+    feeder.position < case.load_steam_t_per_h.size
+      and identical(feeder.steam_t_per_h, case.load_steam_t_per_h[feeder.position])
+  }
+}
+
 // The steady state at the moment of separation. Whatever the grid was taking or giving is now a
 // surplus or a deficit.
 pub fn Plant.new(mill: Study, case: Case) -> Plant {
@@ -92,6 +100,8 @@ pub fn Plant.new(mill: Study, case: Case) -> Plant {
   }
 
   claim every at in 0..mill.loads.size { result.has_load(at) == (F64(case.load_mw[at]) != 0.0) }
+  claim identical(result.process_t_per_h, case.process_steam_t_per_h)
+  claim result.has_load_steam_of(case)
 
   step_s = F64(mill.step_ms) / 1000.0
   var units = List<Unit>(), feeders = List<Feeder>()
@@ -171,6 +181,20 @@ pub fn Plant.shed_load(edit self, position: Size) {
   }
 
   claim every at: Size { @has_generator(at) == (old self).has_generator(at) }
+
+  // Only a load that was still connected frees any steam.
+  claim every feeder in @feeders {
+    any before in old @feeders { identical(feeder, before) }
+  }
+
+  claim if (old self).has_load(position) {
+    any feeder in old @feeders {
+      feeder.position == position
+        and identical(@process_t_per_h, old @process_t_per_h - feeder.steam_t_per_h)
+    }
+  } else {
+    identical(@process_t_per_h, old @process_t_per_h)
+  }
 
   if @feeders.first_where(feeder => feeder.position == position) is some(shed) {
     @process_t_per_h -= shed.steam_t_per_h

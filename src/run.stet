@@ -44,6 +44,20 @@ spec fn has_unshed_loads(plant: Plant, mill: Study, case: Case, sheds: [Shed]) -
   }
 }
 
+// The case's process steam, less the steam of each shed load that was running.
+spec fn process_steam_after(case: Case, sheds: [Shed]) -> F64 {
+  last = sheds.last() else return case.process_steam_t_per_h
+  before = process_steam_after(case, sheds[..sheds.size - 1])
+  mw = case.load_mw.get(last.load) else return before
+  freed = case.load_steam_t_per_h.get(last.load) else return before
+  if F64(mw) == 0.0 { before } else { before - freed }
+}
+
+spec fn has_unshed_steam(plant: Plant, case: Case, sheds: [Shed]) -> Bool {
+  plant.has_load_steam_of(case)
+    and identical(plant.process_t_per_h, process_steam_after(case, sheds))
+}
+
 pub fn simulate(mill: Study, scenario: Scenario, table: Table) -> Outcome {
   proved require table.spares_essentials(mill.loads)
 
@@ -119,6 +133,9 @@ pub fn simulate(mill: Study, scenario: Scenario, table: Table) -> Outcome {
     // The physics loses a load at the step when its breaker opens, and in no other way.
     invariant has_unshed_loads(plant, mill, case, protection.breakers.sheds)
 
+    // A shed load's steam leaves the process steam at that step too, and only once.
+    invariant has_unshed_steam(plant, case, protection.breakers.sheds)
+
     // It loses the scenario's generator at the trip time, and no other.
     invariant every at in 0..mill.generators.size {
       plant.has_generator(at)
@@ -139,6 +156,7 @@ pub fn simulate(mill: Study, scenario: Scenario, table: Table) -> Outcome {
     spec before = plant
     for at, shed in protection.breakers.sheds[already_shed..] {
       invariant has_unshed_loads(plant, mill, case, protection.breakers.sheds[..already_shed + at])
+      invariant has_unshed_steam(plant, case, protection.breakers.sheds[..already_shed + at])
       invariant every unit: Size { plant.has_generator(unit) == before.has_generator(unit) }
 
       plant.shed_load(shed.load)
