@@ -33,3 +33,11 @@ END
 "$PROGRAM" large.json --max-tables 300 > out
 grep -F 'This table survives 108 of 108 scenarios' out
 [ "$(grep -c '^Timeline' out)" = 108 ]
+
+# The same mill with 6 pressure stages as well, and steam for every load.
+stage='{"name": "P%d", "below_bar": 66.5, "delay_ms": 500, "breaker_ms": 60}'
+sed -e "s/\"stages\": \[/&$(repeat 6 "$stage"), /" -e 's/"mw": 1.5/&, "steam_t_per_h": 0.4/g' \
+  large.json > pressure.json
+"$PROGRAM" pressure.json --max-tables 100 > out
+grep -F 'This table survives 108 of 108 scenarios' out
+[ "$(grep -c ' 66.50 bar ' out)" = 6 ]
