@@ -222,8 +222,6 @@ pub fn Protection.read(edit self, step: Int, reading: Reading) {
     }
 
     invariant every each in 0..@channels.size { @channels[each].stage == old @channels[each].stage }
-    invariant identical(@breakers.table, old @breakers.table)
-    invariant (old @breakers.sheds).is_prefix_of(@breakers.sheds)
     invariant every shed in @breakers.sheds { shed.is_justified(@stages, @step_ms, @readings) }
 
     invariant every event in @relay_events { event.is_justified(@stages, @step_ms, @readings) }

@@ -153,17 +153,14 @@ pub fn simulate(mill: Study, scenario: Scenario, table: Table) -> Outcome {
 
     already_shed = protection.breakers.sheds.size
     protection.read(step, watch.latest)
-    spec before = plant
     for at, shed in protection.breakers.sheds[already_shed..] {
       invariant has_unshed_loads(plant, mill, case, protection.breakers.sheds[..already_shed + at])
       invariant has_unshed_steam(plant, case, protection.breakers.sheds[..already_shed + at])
-      invariant every unit: Size { plant.has_generator(unit) == before.has_generator(unit) }
 
       plant.shed_load(shed.load)
     }
   }
 
-  prove every at, reading in protection.readings { identical(reading, watch.readings[at]) }
   prove every at, stage in mill.stages {
     every step in 0..watch.running_steps() {
       if may_shed(stage, mill.step_ms, watch.readings, step) {

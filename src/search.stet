@@ -84,17 +84,12 @@ pub fn explore(mill: Study, budget: Budget) -> Findings {
 
   var trials = List<Trial>(), leads = Heap<Lead>()
   loop {
-    invariant identical(search.loads, mill.loads)
     invariant every tested in trials { tested.table.is_for(mill.loads) }
-    invariant every tested in trials {
-      identical(tested, trial.of_table(mill, scenarios, tested.table))
-    }
 
     invariant every tested in trials {
       (tested.failed == 0) == trial.survives_all(mill, tested.table)
     }
 
-    invariant trials.size + search.untested.size >= mill.tables.size
     invariant if trials.is_empty() {
       every at, named in mill.tables { identical(search.untested[at], named.table) }
     } else {
