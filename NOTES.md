@@ -1,22 +1,24 @@
 # Notes
 
 ## Open questions
-- Should a timeline say "steam pressure falls below 58 bar" or "58.0 bar"? The pressure ticket's fourth
-  case has "58.0", but reports have always had "58", and that ticket keeps them as they are for a study
-  that uses none of it. To meet both, a whole `min_bar` gets ".0" only if the study has a pressure
-  stage. One form for all studies would be simpler.
+- What should happen when an essential load stops with a load that can be shed? The interlock ticket
+  would shed both, and rule 3 forbids that. To keep rules 3 and 9, no table may list a load that would
+  take an essential one with it in any case, directly or down a chain. The search leaves such a load
+  out, and a study whose own table lists it is refused, with both names. The interlock itself is accepted.
 
 ## Rules that must always hold
 1. A relay trips only after its own quantity, frequency or pressure, has stayed below its setting for
    its whole delay. Those of its stage's loads that are left go one breaker time later.
 2. No load is shed twice, even if it is on two stages. Its megawatts, steam and disruption count once.
-3. A load that I marked essential is never listed or shed by a stage of either kind.
+3. A load that I marked essential is never listed or shed, by a stage of either kind or by an interlock.
 4. A scenario that loses steam pressure fails, even if the frequency recovers.
 5. The table that I'm given survives every scenario, and no tested table that survives is less
    disruptive. If none survives, I'm told so.
 6. Every operating case is tried alone, and with the trip of each generator that runs in it.
 7. A report's exit code is 0 only if its table survives every scenario but the blackouts.
 8. If I'm told that a table survives, or that it fails, it does so in steps of 1 ms too.
+9. Once a running load has been shed, no load that stops with it is still running.
+10. A load that the table doesn't list goes only in the step when the load that it stops with goes.
 
 ## Other rules
 - Disruption is the megawatts that a table really sheds, each times its load's weight, added up over
@@ -35,6 +37,14 @@
 - In each case, the steam of the running loads, essential ones too, is at most the process steam.
 - A table may list a load on one frequency stage and one pressure stage. It goes with the stage whose
   breakers open first, and in the same step with the one that comes first in the study.
+- A load's `stops_with` names one other load. An interlock works one way, carries on down a chain, and
+  may be part of a ring. A load that has already gone is left alone.
+- A load that stops with another counts as shed in every way: its megawatts, inertia and steam, the
+  disruption at its own weight, and having gone at the end of a run. A table's rows don't show it.
+- A load at 0 MW in a case neither stops with another there, nor takes another with it.
+- A stage sheds its own loads, then those that stop directly with them, in the study's order, then those
+  that stop with those, and so on. Only then does the next stage open.
+- A timeline gives `min_bar` with decimals only if it has them.
 - A stage whose loads have all been shed stays in the timeline, but doesn't fail a scenario by timing
   at the end or picking up after it. A load at 0 MW hasn't gone until a stage sheds it.
 - A run that ends with its steam running out is given that reason, even if a pressure stage is timing.
@@ -61,6 +71,6 @@
 - A generator that a case lists at 0 MW is running. A load at 0 MW is stopped: it adds no inertia,
   and takes and frees no steam, whatever `load_steam_t_per_h` gives it.
 - A study is refused if it has an unknown or repeated field or name, a table with an essential
-  load or with a load twice on one kind of stage, a negative steam flow, a case that the generators or
-  the boiler couldn't hold before the grid is lost, or a step longer than a quarter of the quickest
-  response of a generator or the boiler.
+  load or with a load twice on one kind of stage, a `stops_with` that names an unknown load or its own,
+  a negative steam flow, a case that the generators or the boiler couldn't hold before the grid is
+  lost, or a step longer than a quarter of the quickest response of a generator or the boiler.
