@@ -112,16 +112,10 @@ fn blackout_warning(count: Int) -> Text {
 
 fn seconds(ms: Int) -> Text { "{Thousandths.units(ms)} s" }
 
-// Relays are set from the table, so a setting has more decimals where it needs them.
-fn setting(value: F64, decimals: Size) -> Text {
-  short = value.to_fixed(decimals)
+// Relays are set from the table, so a setting has more than two decimals where it needs them.
+fn setting(value: F64) -> Text {
+  short = value.to_fixed(2)
   if short.to_float() == value { short } else { "{value}" }
-}
-
-// The owner's reports have "58.0" with a pressure stage, and "58" without. See NOTES.md.
-fn pressure_limit(mill: Study) -> Text {
-  has_pressure_stage = mill.stages.any(stage => stage.quantity is :pressure)
-  setting(mill.limits.min_bar, if has_pressure_stage { 1 } else { 0 })
 }
 
 fn stage_rows(mill: Study, table: Table) -> List<List<Text>> {
@@ -133,7 +127,7 @@ fn stage_rows(mill: Study, table: Table) -> List<List<Text>> {
     loads = table.loads_of(at).map(load => mill.loads[load].name)
     rows.push([
       stage.name,
-      "{setting(stage.below, 2)} {stage.quantity.unit}",
+      "{setting(stage.below)} {stage.quantity.unit}",
       "{stage.delay_ms} ms",
       "{stage.breaker_ms} ms",
       if loads.is_empty() { "-" } else { loads.join(", ") },
@@ -207,7 +201,7 @@ fn timeline(mill: Study, scenario: Scenario, outcome: Outcome) -> Text {
   }
 
   if watch.steam_lost_ms is some(ms) {
-    events.push(Event { ms, text: "steam pressure falls below {pressure_limit(mill)} bar" })
+    events.push(Event { ms, text: "steam pressure falls below {watch.limits.min_bar} bar" })
   }
 
   ending = if watch.collapse is none { "run ends" } else { "generators trip" }

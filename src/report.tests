@@ -115,9 +115,12 @@ test "a pressure stage's row is in bar, with the decimals that its setting needs
   expect stage_rows(mill, mill.tables[0].table).map(row => row[1]) == ["Below", shown, "58.00 Hz"]
 }
 
-test "the pressure limit is never rounded, and gains a decimal only with a pressure stage" {
-  (entered, shown) = each(("50", "50.0"), ("50.5", "50.5"), ("50.125", "50.125"))
-  limit = "\"min_bar\": {entered}"
-  expect pressure_limit(varied([(`"min_bar": 50`, limit)])) == entered
-  expect pressure_limit(varied([(`"min_bar": 50`, limit), samples.pressure_stage])) == shown
+test "the pressure limit has just its own decimals, with or without a pressure stage" {
+  (entered, shown) = each(("59", "59"), ("59.0", "59"), ("59.5", "59.5"), ("59.125", "59.125"))
+  high_stage = (`"below_bar": 59`, `"below_bar": 59.9`)
+  stages: List<(Str, Str)> = each([], [samples.pressure_stage, high_stage])
+  text = installed_report(
+    stages + [(`bar": 1000`, `bar": 30`), (`"min_bar": 50`, "\"min_bar\": {entered}")]
+  )
+  expect text.contains(" s  steam pressure falls below {shown} bar\n")
 }

@@ -14,7 +14,7 @@ Extremes
 Timeline: wet
     0.000 s  grid lost while importing 4.000 MW
    88.390 s  relay 63-1 picks up
-  101.715 s  steam pressure falls below 58.0 bar
+  101.715 s  steam pressure falls below 58 bar
   148.390 s  relay 63-1 trips
   148.450 s  relay 63-1 sheds distillery, 1.500 MW
   148.450 s  lowest frequency, 59.15 Hz
