@@ -61,6 +61,7 @@ pub data Load is Json {
   inertia_s: Amount = 0.0,  // The motors' inertia constant H, on `mw`.
   speed_exponent: SpeedExponent = 1,  // Power varies as this power of the frequency.
   steam_t_per_h: F64 = 0.0,  // The part of the process steam that goes when the load is shed.
+  stops_with: Text? = none,  // The name of the load that takes this one with it when it is shed.
 }
 
 // What a relay reads.

@@ -64,6 +64,18 @@ pub fn varied_text(edits: [(Str, Str)]) -> Text {
 
 pub fn varied(edits: [(Str, Str)]) -> Study { study.parse(varied_text(edits)) }
 
+// The varied small mill, in which the first load of each link stops with the second.
+pub fn interlocked(links: [(Str, Str)], edits: [(Str, Str)] = []) -> Study {
+  var text = varied_text(edits)
+  for (follower, leader) in links {
+    name = "\"name\": \"{follower}\""
+    if not text.contains(name) { panic("the link changes nothing") }
+    text = text.replace(name, "{name}, \"stops_with\": \"{leader}\"")
+  }
+
+  study.parse(text)
+}
+
 pub fn is_near(actual: F64, expected: F64, tolerance: F64) -> Bool {
   (actual - expected).abs() <= tolerance
 }

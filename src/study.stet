@@ -3,6 +3,7 @@ import json { Json }
 import scan
 import ./equipment { Amount, Boiler, Generator, Limits, Load, Megawatts, Milliseconds, Name }
 import ./equipment { Positive, Quantity, Stage }
+import ./interlock { Interlocks }
 import ./relay
 import ./shedding { Table }
 
@@ -95,6 +96,7 @@ pub data Case {
   generation_mw: List<F64?>,  // None for a generator that is stopped.
   load_mw: List<Megawatts>,
   load_steam_t_per_h: List<F64>,  // A load takes this only if it's running.
+  interlocks: Interlocks,
   process_steam_t_per_h: F64,
   boiler_max_t_per_h: F64,
 }
@@ -185,10 +187,7 @@ pub fn parse(text: Str) -> Study {
   check_names("cases", file.cases.map(entry => entry.name))
   check_names("tables", file.tables.map(entry => entry.name))
   check_limits(file)
-  for load in file.loads {
-    check(load.steam_t_per_h >= 0.0, "load \"{load.name}\": steam_t_per_h must be 0 or more")
-  }
-
+  for load in file.loads { check_load(file, load) }
   stages = file.stages.map(entry => resolve_stage(file, entry))
   check_times(file)
   check(not file.cases.is_empty(), "cases: there has to be at least one")
@@ -237,6 +236,15 @@ fn check_limits(file: StudyFile) {
     "limits: needs min_hz <= settled_min_hz < nominal_hz < settled_max_hz <= max_hz",
   )
   check(limits.min_bar < file.boiler.setpoint_bar, "limits: min_bar must be below setpoint_bar")
+}
+
+fn check_load(file: StudyFile, load: Load) {
+  place = "load \"{load.name}\""
+  check(load.steam_t_per_h >= 0.0, "{place}: steam_t_per_h must be 0 or more")
+  if load.stops_with is some(name) {
+    check(name != load.name, "{place}: stops_with must name another load")
+    check(file.loads.any(other => other.name == name), "{place}: no load is named \"{name}\"")
+  }
 }
 
 fn check_times(file: StudyFile) {
@@ -362,13 +370,15 @@ fn resolve_case(file: StudyFile, entry: CaseEntry) -> Case {
 
   check_step(file, "{place}: the boiler", file.boiler.fastest_response_s(boiler_max_t_per_h))
 
+  load_mw = file.loads.map(load => entry.load_mw.get(load.name) else load.mw)
   case = Case {
     name: entry.name,
     generation_mw: file.generators.map(generator => entry.generation_mw.get(generator.name)),
-    load_mw: file.loads.map(load => entry.load_mw.get(load.name) else load.mw),
+    load_mw,
     load_steam_t_per_h: file.loads.map(
       load => entry.load_steam_t_per_h.get(load.name) else load.steam_t_per_h
     ),
+    interlocks: Interlocks(file.loads, load_mw),
     process_steam_t_per_h: entry.process_steam_t_per_h,
     boiler_max_t_per_h,
   }

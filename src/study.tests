@@ -1,4 +1,4 @@
-import ./samples { small_mill, varied }
+import ./samples { interlocked, small_mill, varied }
 
 fn refusal(from: Str, to: Str) -> Text { refusal_of([(from, to)]) }
 
@@ -181,4 +181,19 @@ test "a load may be on one stage of each kind, unless it is essential" {
     (`"steam": ["mill"`, `"steam": ["pumps"`, `"pumps" is essential, and can't be shed`),
   )
   expect refusal_of(on_both + [(from, to)]) == "table \"installed\": {reason}"
+}
+
+fn link_refusal(links: [(Str, Str)], edits: [(Str, Str)] = []) -> Text {
+  _ = interlocked(links, edits) catch Invalid(e) { return e.message }
+  "accepted"
+}
+
+test "stops_with names another load, even on a load that never runs" {
+  edits: List<(Str, Str)> = each([], [(`"mw": 3`, `"mw": 0`)])
+  expect link_refusal([("mill", "irrigation")], edits) == "accepted"
+  expect link_refusal([("mill", "mill")], edits) == `load "mill": stops_with must name another load`
+  for unknown in ["fan", "", "Shredder", "first"] {
+    expect link_refusal([("mill", unknown)], edits)
+      == "load \"mill\": no load is named \"{unknown}\""
+  }
 }

@@ -1,0 +1,19 @@
+// Which loads stop with which, in one operating case. Loads are numbered by their positions in the
+// study.
+import ./equipment { Load, Megawatts }
+
+pub type Interlocks {
+  pub readonly leader_of: List<Size?>,  // The load that each one stops with.
+}
+
+pub fn Interlocks.new(loads: [Load], load_mw: [Megawatts]) -> Interlocks {
+  Interlocks { leader_of: List.filled_by(loads.size, at => running_leader(loads, load_mw, at)) }
+}
+
+// A load at 0 MW has no leader, and is nobody's.
+fn running_leader(loads: [Load], load_mw: [Megawatts], follower: Size) -> Size? {
+  name = try loads[follower].stops_with
+  leader = loads.find_where(load => load.name == name)
+    else panic("a study with an unknown stops_with is refused")
+  if load_mw[follower] == 0 or load_mw[leader] == 0 { none } else { leader }
+}
