@@ -4,10 +4,26 @@ import ./equipment { Load, Megawatts }
 
 pub type Interlocks {
   pub readonly leader_of: List<Size?>,  // The load that each one stops with.
+
+  // For each load, an essential one that shedding it would stop, which may be itself.
+  pub readonly essential_behind: List<Size?>,
 }
 
 pub fn Interlocks.new(loads: [Load], load_mw: [Megawatts]) -> Interlocks {
-  Interlocks { leader_of: List.filled_by(loads.size, at => running_leader(loads, load_mw, at)) }
+  leader_of = List.filled_by(loads.size, at => running_leader(loads, load_mw, at))
+  var essential_behind: List<Size?> = List.filled(loads.size, none)
+  for position, load in loads {
+    if not load.essential { continue }
+
+    // Go up its chain, until that ends or meets a load that is already marked, as a ring does.
+    var next: Size? = position
+    while next is some(at) and essential_behind[at] is none {
+      essential_behind[at] = position
+      next = leader_of[at]
+    }
+  }
+
+  Interlocks { leader_of, essential_behind }
 }
 
 // A load at 0 MW has no leader, and is nobody's.

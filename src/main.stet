@@ -23,7 +23,7 @@ Options is cli.Cli {
 // A long step makes the relays late. The deeper dip can trip the generators, or one more stage that
 // saves them, so no limit on the step is safe for every study. This tries the shortest one instead.
 fn confirm(mill: Study, label: Str, table: Table) {
-  proved require table.spares_essentials(mill.loads)
+  proved require table.spares(mill.is_vital)
   claim succeeds == trial.is_confirmed(mill, table)
 
   scenarios = scenario.required_of(mill.cases)

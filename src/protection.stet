@@ -15,11 +15,11 @@ pub type Breakers { pub readonly table: Table, pub readonly sheds: List<Shed> = 
     every earlier in 0..later { @sheds[earlier].load != @sheds[later].load }
   }
 
-  // A load is shed only by a stage that lists it, and never if it's essential.
+  // A load is shed only by a stage that lists it, and never if it's vital.
   claim every shed in @sheds {
     shed.load < @table.stages_of.size
       and @table.stages_of[shed.load].has(shed.stage)
-      and not @table.is_essential[shed.load]
+      and not @table.is_vital[shed.load]
   }
 
 pub spec fn Breakers.has_shed(self, load: Int, by_step: Int) -> Bool {

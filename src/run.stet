@@ -59,7 +59,7 @@ spec fn has_unshed_steam(plant: Plant, case: Case, sheds: [Shed]) -> Bool {
 }
 
 pub fn simulate(mill: Study, scenario: Scenario, table: Table) -> Outcome {
-  proved require table.spares_essentials(mill.loads)
+  proved require table.spares(mill.is_vital)
 
   // No load that the study marks essential is shed.
   claim every shed in result.protection.breakers.sheds {

@@ -1,5 +1,5 @@
 import ./run
-import ./samples { pressure_stage, varied }
+import ./samples { interlocked, pressure_stage, varied }
 import ./scenario { Scenario }
 
 // The least disruption of any survivor, found by plain loops over the small mill's 27 tables.
@@ -7,7 +7,7 @@ fn least_disruption(mill: Study) -> Int? {
   var least: Int? = none
   choices: List<Size?> = [none, 0, 1]
   for code in 0..27 {
-    var table = Table.empty(mill.loads), total = 0, survives = true
+    var table = Table.empty(mill.is_vital), total = 0, survives = true
     table.assign(1, :frequency, choices[code % 3])
     table.assign(2, :frequency, choices[code / 3 % 3])
     table.assign(3, :frequency, choices[code / 9])
@@ -101,4 +101,10 @@ test "with budget enough, it tests each choice of a frequency and a pressure sta
   tested = findings.trials.map(each => List.filled_by(3, stage => each.table.loads_of(stage)))
   expect findings.is_exhaustive and findings.tested == expected.size
   expect tested.sorted() == expected.sorted()
+}
+
+test "the search leaves out a load that an essential one stops with" {
+  findings = explore(interlocked([("pumps", "mill")], [(`["mill"]`, "[]")]), 100)
+  expect findings.is_exhaustive and findings.tested == 9
+  expect findings.trials.all(tested => tested.table.stages_of[1] == Stages {})
 }

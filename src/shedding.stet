@@ -1,8 +1,8 @@
 // A shedding table says which relay stages, if any, shed each load. Loads and stages are numbered
 // by their positions in the study.
-import ./equipment { Load, Quantity }
+import ./equipment { Quantity }
 
-pub data EssentialLoad {}
+pub data VitalLoad {}
 
 // The stages that list one load.
 pub data Stages { frequency: Size? = none, pressure: Size? = none }
@@ -20,46 +20,36 @@ pub spec fn Stages.has(self, stage: Int) -> Bool {
 
 pub spec fn Stages.is_empty(self) -> Bool { @frequency is none and @pressure is none }
 
-pub type Table { pub readonly is_essential: List<Bool>, pub readonly stages_of: List<Stages> }
-  claim @stages_of.size == @is_essential.size
+// A load is vital if it is essential, or if in some case an essential load would stop with it.
+pub type Table { pub readonly is_vital: List<Bool>, pub readonly stages_of: List<Stages> }
+  claim @stages_of.size == @is_vital.size
 
-  // No table lists an essential load, on either kind of stage.
+  // No table lists a vital load, on either kind of stage.
   claim every load in 0..@stages_of.size {
-    if @is_essential[load] { @stages_of[load].is_empty() }
+    if @is_vital[load] { @stages_of[load].is_empty() }
   }
 
-// Whether its essential marks are those of these loads.
-pub spec fn Table.is_for(self, loads: [Load]) -> Bool {
-  @is_essential.size == loads.size
-    and every at, load in loads { @is_essential[at] == load.essential }
-}
-
-// Whether it leaves out each of these loads that is essential, whatever its own marks say.
-pub spec fn Table.spares_essentials(self, loads: [Load]) -> Bool {
-  @stages_of.size == loads.size and every at, load in loads {
-    if load.essential { @stages_of[at].is_empty() }
+// Whether it leaves out each load that is marked here, whatever its own marks say.
+pub spec fn Table.spares(self, is_vital: [Bool]) -> Bool {
+  @stages_of.size == is_vital.size and every load in 0..is_vital.size {
+    if is_vital[load] { @stages_of[load].is_empty() }
   }
 }
 
 // The table that sheds nothing. Every other table is made from this one.
-pub fn Table.empty(loads: [Load]) -> Table {
-  claim result.is_essential.size == loads.size
-  claim every at, load in loads {
-    result.is_essential[at] == load.essential and result.stages_of[at].is_empty()
-  }
+pub fn Table.empty(is_vital: [Bool]) -> Table {
+  claim result.is_vital == is_vital
+  claim every stages in result.stages_of { stages.is_empty() }
 
-  Table {
-    is_essential: loads.map(load => load.essential),
-    stages_of: List.filled(loads.size, Stages {}),
-  }
+  Table { is_vital, stages_of: List.filled(is_vital.size, Stages {}) }
 }
 
 // Moves a load to a stage that reads this quantity, or with none takes it off those stages. Its
 // stage of the other kind stays.
 pub fn Table.assign(edit self, load: Size, quantity: Quantity, stage: Size?) {
   require load < @stages_of.size
-  claim @is_essential == old @is_essential
-  claim fails == (old @is_essential[load] and stage is not none)
+  claim @is_vital == old @is_vital
+  claim fails == (old @is_vital[load] and stage is not none)
   claim if succeeds { @stages_of[load].on(quantity) == stage }
   claim every other: Quantity {
     if other != quantity {
@@ -71,7 +61,7 @@ pub fn Table.assign(edit self, load: Size, quantity: Quantity, stage: Size?) {
     if other != load { @stages_of[other] == old @stages_of[other] }
   }
 
-  if @is_essential[load] and stage is not none { fail EssentialLoad {} }
+  if @is_vital[load] and stage is not none { fail VitalLoad {} }
   match quantity {
     :frequency => @stages_of[load].frequency = stage
     :pressure => @stages_of[load].pressure = stage
@@ -80,7 +70,7 @@ pub fn Table.assign(edit self, load: Size, quantity: Quantity, stage: Size?) {
 
 pub fn Table.loads_of(self, stage: Size) -> List<Size> {
   claim every load in result { load < @stages_of.size and @stages_of[load].has(stage) }
-  claim every load in result { not @is_essential[load] }
+  claim every load in result { not @is_vital[load] }
   claim every load, assigned in @stages_of {
     if assigned.has(stage) { result.has(load) }
   }

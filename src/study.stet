@@ -133,14 +133,19 @@ pub type Study {
   pub readonly boiler: Boiler,
   pub readonly generators: List<Generator>,
   pub readonly loads: List<Load>,
+  pub readonly is_vital: List<Bool>,  // The loads that no table may list.
   pub readonly stages: List<Stage>,
   pub readonly cases: List<Case>,
   pub readonly tables: List<NamedTable>,
 }
   claim every case in @cases { case.lines_up_with(@generators, @loads) }
 
-  // The engineer's tables carry the study's own essential marks.
-  claim every named in @tables { named.table.is_for(@loads) }
+  // Every essential load is vital, and the engineer's tables carry those marks.
+  claim @is_vital.size == @loads.size
+  claim every at, load in @loads {
+    if load.essential { @is_vital[at] }
+  }
+  claim every named in @tables { named.table.is_vital == @is_vital }
 
   // A run's last `settled_for_ms` comes after its generator has tripped, in whole steps too.
   claim @generator_trip_ms + @limits.settled_for_ms < @duration_ms
@@ -193,6 +198,7 @@ pub fn parse(text: Str) -> Study {
   check(not file.cases.is_empty(), "cases: there has to be at least one")
   cases = file.cases.map(entry => resolve_case(file, entry))
   check_total_disruption(file.loads, cases)
+  is_vital = List.filled_by(file.loads.size, load => essential_behind(cases, load) is not none)
 
   Study {
     nominal_hz: file.nominal_hz,
@@ -203,9 +209,10 @@ pub fn parse(text: Str) -> Study {
     boiler: file.boiler,
     generators: file.generators,
     loads: file.loads,
+    is_vital,
     stages,
     cases,
-    tables: file.tables.map(entry => resolve_table(file, stages, entry)),
+    tables: file.tables.map(entry => resolve_table(file, stages, cases, is_vital, entry)),
   }
 }
 
@@ -401,15 +408,36 @@ fn check_load_steam(place: Str, case: Case) {
   )
 }
 
-fn resolve_table(file: StudyFile, stages: [Stage], entry: TableEntry) -> NamedTable {
+// An essential load that shedding this one would stop in some case.
+fn essential_behind(cases: [Case], load: Size) -> Size? {
+  for case in cases {
+    if case.interlocks.essential_behind[load] is some(essential) { return essential }
+  }
+
+  none
+}
+
+fn why_vital(loads: [Load], cases: [Case], load: Size) -> Text {
+  if loads[load].essential { return "is essential" }
+  essential = essential_behind(cases, load) else panic("the load is vital")
+  "would stop the essential load \"{loads[essential].name}\""
+}
+
+fn resolve_table(
+  file: StudyFile,
+  stages: [Stage],
+  cases: [Case],
+  is_vital: [Bool],
+  entry: TableEntry,
+) -> NamedTable {
   proved require stages.size == file.stages.size
     and every at, stage in stages { file.stages[at].describes(stage) }
   claim if succeeds {
-    result.table.is_for(file.loads) and result.is_as_entered(file, entry)
+    result.table.is_vital == is_vital and result.is_as_entered(file, entry)
   }
 
   place = "table \"{entry.name}\""
-  var table = Table.empty(file.loads)
+  var table = Table.empty(is_vital)
   for stage_name, load_names in entry.shed {
     stage = file.stages.find_where(stage => stage.name == stage_name)
       else fail Invalid { message: "{place}: no stage is named \"{stage_name}\"" }
@@ -418,8 +446,9 @@ fn resolve_table(file: StudyFile, stages: [Stage], entry: TableEntry) -> NamedTa
       load = file.loads.find_where(load => load.name == name)
         else fail Invalid { message: "{place}: no load is named \"{name}\"" }
       check(table.stages_of[load].on(quantity) is none, "{place}: \"{name}\" is listed twice")
-      table.assign(load, quantity, stage) catch shedding.EssentialLoad(_) {
-        fail Invalid { message: "{place}: \"{name}\" is essential, and can't be shed" }
+      table.assign(load, quantity, stage) catch shedding.VitalLoad(_) {
+        reason = why_vital(file.loads, cases, load)
+        fail Invalid { message: "{place}: \"{name}\" {reason}, and can't be shed" }
       }
     }
   }

@@ -197,3 +197,26 @@ test "stops_with names another load, even on a load that never runs" {
       == "load \"mill\": no load is named \"{unknown}\""
   }
 }
+
+test "a table can't list a load that would take an essential one with it" {
+  unlisted = (`["mill"]`, "[]")
+  expect link_refusal([("pumps", "mill")])
+    == `table "installed": "mill" would stop the essential load "pumps", and can't be shed`
+  expect link_refusal([("pumps", "mill"), ("mill", "irrigation")], [unlisted])
+    == `table "installed": "irrigation" would stop the essential load "pumps", and can't be shed`
+  expect link_refusal([("pumps", "mill"), ("mill", "pumps")], [unlisted]) == "accepted"
+  expect link_refusal([("mill", "pumps")]) == "accepted"
+}
+
+test "a load is vital only if its whole chain to an essential load runs in one case" {
+  (day, night, is_vital) = each(
+    (`"irrigation": 0`, `"pumps": 0`, [true, true, false, false]),
+    (`"mill": 0`, `"pumps": 0`, [true, false, false, false]),
+    (`"mill": 0`, "", [true, true, false, true]),
+  )
+  second = `"name": "night", "generation_mw": {"A": 6}, "process_steam_t_per_h": 0`
+  cases = "36, \"load_mw\": \{{day}}}, \{{second}, \"load_mw\": \{{night}}}"
+  no_shedding = (`{"first": ["mill"], "second": ["shredder", "irrigation"]}`, `{}`)
+  mill = interlocked([("pumps", "mill"), ("mill", "irrigation")], [("36}", cases), no_shedding])
+  expect mill.is_vital == is_vital
+}

@@ -14,13 +14,13 @@ pub data Trial {
 
 // For the claims about many runs. To a proof, this is none only if the run panics.
 fn known_outcome(mill: Study, scenario: Scenario, table: Table) -> run.Outcome? {
-  proved require table.spares_essentials(mill.loads)
+  proved require table.spares(mill.is_vital)
 
   run.simulate(mill, scenario, table)
 }
 
 pub spec fn survives(mill: Study, scenario: Scenario, table: Table) -> Bool {
-  table.spares_essentials(mill.loads)
+  table.spares(mill.is_vital)
     and known_outcome(mill, scenario, table) is some(ran)
     and ran.survives()
 }
@@ -38,7 +38,7 @@ pub spec fn is_confirmed(mill: Study, table: Table) -> Bool {
 }
 
 pub spec fn failure_count(mill: Study, scenarios: [Scenario], table: Table) -> Int {
-  require table.spares_essentials(mill.loads)
+  require table.spares(mill.is_vital)
 
   scenarios.count(
     scenario => known_outcome(mill, scenario, table) is some(ran) and not ran.survives()
@@ -47,13 +47,13 @@ pub spec fn failure_count(mill: Study, scenarios: [Scenario], table: Table) -> I
 
 // In thousandths.
 pub spec fn total_disruption(mill: Study, scenarios: [Scenario], table: Table) -> Int {
-  require table.spares_essentials(mill.loads)
+  require table.spares(mill.is_vital)
 
   scenarios.sum(scenario => known_outcome(mill, scenario, table)?.disruption.units else 0)
 }
 
 pub fn of_table(mill: Study, scenarios: [Scenario], table: Table) -> Trial {
-  proved require table.spares_essentials(mill.loads)
+  proved require table.spares(mill.is_vital)
   claim identical(result.table, table)
   claim (result.failed == 0) == every scenario in scenarios { survives(mill, scenario, table) }
   claim result.failed == failure_count(mill, scenarios, table)
