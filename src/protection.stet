@@ -1,15 +1,21 @@
 // The relays and breakers that carry out one shedding table during one run.
 import ./equipment { Quantity, Stage }
+import ./interlock { Interlocks }
 import ./relay { Action, Relay }
 import ./shedding { Table }
 import ./watch { Reading }
 
 pub data RelayEvent { step: Int, stage: Size, action: Action }
 
-// The opening of one load's breaker.
-pub data Shed { step: Int, stage: Size, load: Size }
+// The opening of one load's breaker. If it stopped with a `leader`, `stage` is the one that set off
+// the chain.
+pub data Shed { step: Int, stage: Size, load: Size, leader: Size? = none }
 
-pub type Breakers { pub readonly table: Table, pub readonly sheds: List<Shed> = [] }
+pub type Breakers {
+  pub readonly table: Table,
+  pub readonly interlocks: Interlocks,
+  pub readonly sheds: List<Shed> = [],
+}
   // No load is shed twice.
   claim every later in 0..@sheds.size {
     every earlier in 0..later { @sheds[earlier].load != @sheds[later].load }
@@ -33,12 +39,13 @@ pub spec fn Breakers.has_opened(self, stage: Int, by_step: Int) -> Bool {
   }
 }
 
-// Whether the stage lists a load that neither it nor the load's other stage has shed.
+// Whether the stage lists a load that hasn't gone, by either of its stages or by an interlock.
 fn Breakers.has_loads_left(self, stage: Size) -> Bool {
   @table.loads_of(stage).any(load => not @sheds.any(shed => shed.load == load))
 }
 
-// Opens those of the stage's breakers that are still closed.
+// Opens those of the stage's breakers that are still closed, and then those that are interlocked
+// with them.
 fn Breakers.open(edit self, step: Int, stage: Size) {
   proved require every shed in @sheds { shed.step <= step }
   claim @has_opened(stage, step)
@@ -47,8 +54,22 @@ fn Breakers.open(edit self, step: Int, stage: Size) {
     @sheds[at].step == step and @sheds[at].stage == stage
   }
 
+  var followed = @sheds.size
   for load in @table.loads_of(stage) {
     if not @sheds.any(shed => shed.load == load) { @sheds.push(Shed { step, stage, load }) }
+  }
+
+  // Each round takes the loads that stop directly with those of the round before.
+  while followed < @sheds.size {
+    round_end = @sheds.size
+    for load, leader in @interlocks.leader_of {
+      if @sheds[followed..round_end].any(shed => leader == shed.load)
+          and not @sheds.any(shed => shed.load == load) {
+        @sheds.push(Shed { step, stage, load, leader })
+      }
+    }
+
+    followed = round_end
   }
 }
 
@@ -164,7 +185,12 @@ pub type Protection {
   // A relay trips only when its stage's setting and delay have been met.
   claim every event in @relay_events { event.is_justified(@stages, @step_ms, @readings) }
 
-pub fn Protection.new(stages: [Stage], table: Table, step_ms: Size) -> Protection {
+pub fn Protection.new(
+  stages: [Stage],
+  table: Table,
+  interlocks: Interlocks,
+  step_ms: Size,
+) -> Protection {
   claim identical(result.stages, stages) and result.step_ms == step_ms
   claim identical(result.breakers.table, table) and result.readings.is_empty()
 
@@ -181,7 +207,7 @@ pub fn Protection.new(stages: [Stage], table: Table, step_ms: Size) -> Protectio
 
   Protection {
     channels,
-    breakers: Breakers { table },
+    breakers: Breakers { table, interlocks },
     stages: proof_only(stages),
     step_ms: proof_only(step_ms),
   }

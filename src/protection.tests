@@ -1,4 +1,9 @@
-import ./samples { pressure_stage, varied }
+import ./samples { interlocked, pressure_stage, varied }
+import ./study { Study }
+
+fn installed(mill: Study) -> Protection {
+  Protection(mill.stages, mill.tables[0].table, mill.cases[0].interlocks, 50)
+}
 
 fn Protection.give(edit self, step: Int, hz: F64, bar: F64 = 60.0) {
   @read(step, Reading { ms: step * 50, hz, bar })
@@ -8,7 +13,7 @@ fn Protection.give(edit self, step: Int, hz: F64, bar: F64 = 60.0) {
 // below 59 Hz, its second takes 3 below 58 Hz, and the breakers take 1.
 fn after(readings: [F64]) -> Protection {
   mill = varied([])
-  var protection = Protection(mill.stages, mill.tables[0].table, 50)
+  var protection = installed(mill)
   for step, hz in readings { protection.give(step, hz) }
   protection
 }
@@ -25,7 +30,7 @@ test "each stage has its own breaker time, which is rounded up and may be nothin
     (`100, "breaker_ms": 50`, `100, "breaker_ms": 101`),
     (`150, "breaker_ms": 50`, `150, "breaker_ms": 0`),
   ])
-  var protection = Protection(mill.stages, mill.tables[0].table, 50)
+  var protection = installed(mill)
   for step in 0..9 { protection.give(step, 57.0) }
   expect protection.breakers.sheds.map(shed => (shed.step, shed.load)) == [(3, 2), (3, 3), (5, 1)]
 }
@@ -36,7 +41,7 @@ test "a recovery doesn't call back a trip" {
 
 test "a stage with no loads stays out of the timeline" {
   mill = varied([])
-  var protection = Protection(mill.stages, Table.empty(mill.is_vital), 50)
+  var protection = Protection(mill.stages, Table.empty(mill.is_vital), mill.cases[0].interlocks, 50)
   protection.give(0, 50.0)
   expect protection.relay_events.is_empty() and not protection.is_busy()
 }
@@ -72,7 +77,7 @@ test "each stage reads its own quantity, and not the other" {
     (50.0, 59.0, Shed { step: 3, stage: 0, load: 1 }),
     (59.0, 50.0, Shed { step: 6, stage: 2, load: 3 }),
   )
-  var protection = Protection(mill.stages, mill.tables[0].table, 50)
+  var protection = installed(mill)
   for step in 0..9 { protection.give(step, hz, bar) }
   expect protection.breakers.sheds == [shed]
 }
@@ -103,7 +108,7 @@ test "a load on two stages goes once, with the breakers that open first" (
     (`100, "breaker_ms": 50`, `100, "breaker_ms": 100`),
     (`["mill"]`, `["mill", "shredder"]`),
   ])
-  var protection = Protection(mill.stages, mill.tables[0].table, 50)
+  var protection = installed(mill)
   for step in 0..first_low.size {
     one = if first_low[step] { 57.0 } else { 60.0 }
     other = if second_low[step] { 57.0 } else { 60.0 }
@@ -120,4 +125,79 @@ test "a load on two stages goes once, with the breakers that open first" (
   }
 
   expect protection.breakers.sheds == expected.sorted_by(shed => (shed.step, shed.stage))
+}
+
+test "an interlock works one way, and leaves alone a load that has gone" {
+  var protection = installed(interlocked([("mill", "shredder")]))
+  for step in 0..9 { protection.give(step, 57.0) }
+  expect protection.breakers.sheds == after([57.0; 9]).breakers.sheds
+}
+
+type Position = Int where 0 <= it < 7
+type Third = Int where 0 <= it < 3
+type Sixth = Int where 0 <= it < 6
+
+// A load that leads itself has no interlock, and stage 2 is no stage. One load in six is essential,
+// and one in six is at 0 MW.
+data Drawn { leader: Position, stage: Third, essential_draw: Sixth, stopped_draw: Sixth }
+
+fn Drawn.is_essential(self) -> Bool { @essential_draw == 3 }
+fn Drawn.is_running(self) -> Bool { @stopped_draw != 3 }
+
+// The small mill with these loads in front of its own, and a table that lists only them.
+fn drawn_mill(loads: [Drawn], second_delay_ms: Int) -> Study {
+  var entries = "", rows: List<List<Text>> = [[], [], []]
+  for at, load in loads {
+    link = if load.leader == at { "null" } else { "\"L{load.leader}\"" }
+    mw = if load.is_running() { 1 } else { 0 }
+    entries += "\{\"name\": \"L{at}\", \"mw\": {mw}, \"stops_with\": {link}, "
+    entries += "\"essential\": {load.is_essential()}},"
+    if not load.is_essential() { rows[load.stage].push("\"L{at}\"") }
+  }
+
+  varied([
+    (`"loads": [`, `"loads": [` + entries),
+    (`["mill"]`, "[{rows[0].join(",")}]"),
+    (`["shredder", "irrigation"]`, "[{rows[1].join(",")}]"),
+    (`"delay_ms": 150`, "\"delay_ms\": {second_delay_ms}"),
+  ])
+}
+
+// How many running links lead up from the load to one that the stage lists.
+fn links_to(loads: [Drawn], load: Size, stage: Int) -> Int? {
+  var at: Int = load
+  for links in 0..loads.size {
+    if loads[at].stage == stage and not loads[at].is_essential() { return links }
+    if not loads[at].is_running() or not loads[loads[at].leader].is_running() { break }
+    at = loads[at].leader
+  }
+
+  none
+}
+
+test "loads go by stage, then by links from it, then in the study's order" (
+  loads: [Drawn; 7],
+  is_same_step: Bool,
+) {
+  var expected = List<(Int, Shed)>()
+  for load, drawn in loads {
+    for stage in 0..2 {
+      links = links_to(loads, load, stage) else continue
+      step = if is_same_step { 3 } else { 3 + stage }
+      leader: Size? = if links == 0 { none } else { drawn.leader }
+      expected.push((links, Shed { step, stage, load, leader }))
+      break
+    }
+  }
+
+  delay_ms = if is_same_step { 100 } else { 150 }
+  if expected.any(((_, shed)) => loads[shed.load].is_essential()) {
+    expect drawn_mill(loads, delay_ms) fails study.Invalid { .. }
+    return
+  }
+
+  var protection = installed(drawn_mill(loads, delay_ms))
+  for step in 0..9 { protection.give(step, 57.0) }
+  expected.sort_by(((links, shed)) => (shed.stage, links, shed.load))
+  expect protection.breakers.sheds == expected.map(((_, shed)) => shed)
 }

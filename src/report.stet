@@ -233,9 +233,14 @@ fn protection_events(mill: Study, case: Case, outcome: Outcome) -> List<Event> {
   }
 
   for shed in outcome.protection.breakers.sheds {
-    load = "{mill.loads[shed.load].name}, {case.load_mw[shed.load]} MW"
-    name = mill.stages[shed.stage].name
-    events.push(Event { ms: shed.step * mill.step_ms, text: "relay {name} sheds {load}" })
+    name = mill.loads[shed.load].name
+    action = match shed.leader {
+      some(leader) => "{name} stops with {mill.loads[leader].name}"
+      none => "relay {mill.stages[shed.stage].name} sheds {name}"
+    }
+
+    mw = case.load_mw[shed.load]
+    events.push(Event { ms: shed.step * mill.step_ms, text: "{action}, {mw} MW" })
   }
 
   events

@@ -124,3 +124,14 @@ test "the pressure limit has just its own decimals, with or without a pressure s
   )
   expect text.contains(" s  steam pressure falls below {shown} bar\n")
 }
+
+test "a load that stops with another is in the timeline, and not in the table's rows" {
+  mill = samples.interlocked(
+    [("irrigation", "mill")],
+    [(`, "irrigation"]`, "]"), ("36}", `36, "load_mw": {"irrigation": 1.8}}`)],
+  )
+  text = of_table(mill, "Table", mill.tables[0].table).text
+  (rows, _) = text.cut_text("Timeline")
+  expect not rows.contains("irrigation")
+  expect text.count(" s  irrigation stops with mill, 1.800 MW\n") == 2
+}

@@ -117,7 +117,8 @@ pub fn simulate(mill: Study, scenario: Scenario, table: Table) -> Outcome {
   case = mill.cases[scenario.case]
   last_step = relay.steps_for(mill.duration_ms, mill.step_ms)
   trip_step = relay.steps_for(mill.generator_trip_ms, mill.step_ms)
-  var plant = Plant(mill, case), protection = Protection(mill.stages, table, mill.step_ms)
+  var plant = Plant(mill, case)
+  var protection = Protection(mill.stages, table, case.interlocks, mill.step_ms)
   var watch = Watch(mill.limits, Reading { ms: 0, hz: plant.hz(), bar: plant.bar })
   var error_hz = 0.0
   for step in 0..last_step + 1 {

@@ -1,4 +1,4 @@
-import ./samples { at_50_hz, is_near, pressure_stage, varied }
+import ./samples { at_50_hz, interlocked, is_near, pressure_stage, varied }
 
 const trip_b: Size? = 1
 const small_drum = (`bar": 1000`, `bar": 30`)
@@ -12,7 +12,7 @@ fn outcome(edits: [(Str, Str)], tripped: Size? = none) -> Outcome {
 
 fn trouble_at_start(edits: [(Str, Str)]) -> Failure? {
   mill = varied(edits)
-  protection = Protection(mill.stages, mill.tables[0].table, mill.step_ms)
+  protection = Protection(mill.stages, mill.tables[0].table, mill.cases[0].interlocks, mill.step_ms)
   trouble_ahead(mill.limits, Plant(mill, mill.cases[0]), protection)
 }
 
@@ -362,4 +362,24 @@ test "a frequency stage is let off too, once a pressure stage has shed its loads
   expect outcome(edits + [(`"A": 6`, `"A": 5`)]).failures == [:still_shedding]
   gone = outcome(edits + [(`"A": 6`, `"A": 5`), (`["mill"]`, `["irrigation"]`)])
   expect gone.survives() and gone.watch.latest.hz < 59.9
+}
+
+test "a load that stops with another counts just as if their stage had listed it" {
+  motors = (`"mw": 2`, `"mw": 2, "weight": 3, "inertia_s": 2, "steam_t_per_h": 10`)
+  listed =
+    outcome([motors, (`, "irrigation"]`, "]"), (`["mill"]`, `["mill", "irrigation"]`)], trip_b)
+  mill = interlocked([("irrigation", "mill")], [motors, (`, "irrigation"]`, "]")])
+  ran = simulate(mill, Scenario { case: 0, tripped: trip_b }, mill.tables[0].table)
+  expect ran.survives() and ran.shed_mw == 5 and ran.disruption == 21  // 3 * 5 + 2 * 3
+  expect ran.watch.latest == listed.watch.latest and ran.strain == listed.strain
+}
+
+test "a load that stopped with another has gone at the end, but one at 0 MW hasn't" {
+  timing = (`58, "delay_ms": 150`, `59.9, "delay_ms": 30000`)
+  (mw, has_gone) = each((2, true), (0, false))
+  links = [("shredder", "mill"), ("irrigation", "mill")]
+  mill = interlocked(links, [timing, (`"A": 6`, `"A": 2`), (`"mw": 2`, "\"mw\": {mw}")])
+  ran = simulate(mill, Scenario { case: 0, tripped: trip_b }, mill.tables[0].table)
+  expect ran.watch.latest.hz < 59.9
+  expect if has_gone { ran.survives() } else { ran.failures == [:still_shedding] }
 }
