@@ -1,10 +1,4 @@
-import ./samples { interlocked }
-
-const ring: List<(Str, Str)> = [
-  ("mill", "shredder"),
-  ("shredder", "irrigation"),
-  ("irrigation", "mill"),
-]
+import ./samples { interlocked, ring }
 
 test "a load at 0 MW in a case neither follows nor leads there" {
   expect interlocked(ring).cases[0].interlocks.leader_of == [none, 2, 3, 1]

@@ -1,6 +1,7 @@
 // A plain model of the physics, which shares no code with the plant. It has the swing equation in
 // its textbook form, works in hertz and kilograms, and takes Runge-Kutta steps of 1 ms. The relays
-// have their own tests, so it sheds each load when the real run did.
+// have their own tests, so it sheds a stage's own loads when the real run did. It works out the
+// interlocks for itself.
 import ./protection { Shed }
 import ./run
 import ./samples { at_50_hz, is_near }
@@ -52,6 +53,17 @@ fn moved(state: [F64], change: [F64], seconds: F64) -> List<F64> {
   List.filled_by(state.size, at => state[at] + change[at] * seconds)
 }
 
+fn disconnect(mill: Study, edit connected: [Bool], load: Size) {
+  if not connected[load] { return }
+  connected[load] = false
+  load_mw = mill.cases[0].load_mw
+  for at, other in mill.loads {
+    if other.stops_with == mill.loads[load].name and load_mw[load] != 0 and load_mw[at] != 0 {
+      disconnect(mill, edit connected, at)
+    }
+  }
+}
+
 // The state at each millisecond.
 fn trace_of(
   mill: Study,
@@ -67,7 +79,9 @@ fn trace_of(
   for ms in 0..end_ms {
     if ms == mill.generator_trip_ms and tripped is some(at) { running[at] = false }
     for shed in sheds {
-      if shed.step * mill.step_ms == ms { connected[shed.load] = false }
+      if shed.step * mill.step_ms == ms and shed.leader is none {
+        disconnect(mill, edit connected, shed.load)
+      }
     }
 
     k1 = rates(mill, state, running, connected)
@@ -103,19 +117,21 @@ test "the extremes agree with the plain model's to 0.01 Hz and 0.01 bar" (
   is_50_hz: Bool,
   steam: LoadSteam,
   has_pressure_stage: Bool,
+  has_ring: Bool,
 ) {
   set_time_limit(120s)
   load_mw = if mill_mw is some(mw) { ", \"load_mw\": \{\"mill\": {mw}}" } else { "" }
   frequency: List<(Str, Str)> = if is_50_hz { at_50_hz } else { [] }
   stages: List<(Str, Str)> = if has_pressure_stage { shredder_on_pressure } else { [] }
-  mill = samples.varied(
+  mill = samples.interlocked(
+    if has_ring { samples.ring } else { [] },
     frequency + stages + [
       (`"mw": 3`, "\"mw\": 3, \"steam_t_per_h\": {steam}"),
       (`"A": 6, "B": 4}`, "\"A\": {a}, \"B\": {b}}{load_mw}"),
       (`5, "speed_exponent": 0`, "5, \"inertia_s\": 1.5, \"speed_exponent\": {exponent}"),
       (`bar": 1000`, `bar": 100`),
       ("20000", `4000, "generator_trip_ms": 250`),
-    ]
+    ],
   )
   ran = run.simulate(mill, Scenario { case: 0, tripped }, mill.tables[0].table)
   watch = ran.watch

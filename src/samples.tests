@@ -76,6 +76,12 @@ pub fn interlocked(links: [(Str, Str)], edits: [(Str, Str)] = []) -> Study {
   study.parse(text)
 }
 
+pub const ring: List<(Str, Str)> = [
+  ("mill", "shredder"),
+  ("shredder", "irrigation"),
+  ("irrigation", "mill"),
+]
+
 pub fn is_near(actual: F64, expected: F64, tolerance: F64) -> Bool {
   (actual - expected).abs() <= tolerance
 }
