@@ -41,3 +41,14 @@ sed -e "s/\"stages\": \[/&$(repeat 6 "$stage"), /" -e 's/"mw": 1.5/&, "steam_t_p
 "$PROGRAM" pressure.json --max-tables 100 > out
 grep -F 'This table survives 108 of 108 scenarios' out
 [ "$(grep -c ' 66.50 bar ' out)" = 6 ]
+
+# The same mill with 200 small loads more, in a ring with L1 that runs against the study's order.
+ring=$(for n in $(seq 200); do
+  printf '{"name": "R%d", "mw": 0.01, "essential": false, "weight": 2, "stops_with": "R%d"}, ' \
+    "$n" $((n + 1))
+done)
+sed -e 's/"name": "L1"/&, "stops_with": "R1"/' -e "s/\"loads\": \[/&$ring/" -e 's/R201/L1/' \
+  large.json > ring.json
+"$PROGRAM" ring.json --max-tables 30 > out
+grep -F 'This table survives 108 of 108 scenarios' out
+[ "$(grep -c ' stops with ' out)" = $((96 * 200)) ]

@@ -59,3 +59,16 @@ expect_refusal() {
 
 expect_refusal listed_twice 'table "t": "distillery" is listed twice'
 expect_refusal too_much_steam 'case "startup": its running loads take 30.000 t/h of steam'
+
+# The owner's studies with interlocks. The first is the third example.
+studies=$(dirname "$0")/interlocks
+expect_exit 0 "$PROGRAM" "$(dirname "$0")/../examples/interlocks.json" --table proposed
+diff "$studies/example.out" out
+
+expect_report chain 0 --table t
+expect_report ring 0 --table t
+expect_report steam 0 --table t
+expect_report end_of_run 1 --table t
+expect_report search 0
+expect_refusal unknown 'load "knives": no load is named "crusher"'
+expect_refusal itself 'load "carrier": stops_with must name another load'
