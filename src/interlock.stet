@@ -2,14 +2,55 @@
 // study.
 import ./equipment { Load, Megawatts }
 
+// Whether shedding `leader` takes `follower` too, when the loads are taking `load_mw`.
+pub spec fn stops_with(loads: [Load], load_mw: [Megawatts], follower: Int, leader: Int) -> Bool {
+  load_mw.size == loads.size
+    and 0 <= follower < loads.size
+    and 0 <= leader < loads.size
+    and loads[follower].stops_with == loads[leader].name
+    and load_mw[follower] != 0
+    and load_mw[leader] != 0
+}
+
+pub spec fn has_unique_names(loads: [Load]) -> Bool {
+  every later in 0..loads.size {
+    every earlier in 0..later { loads[earlier].name != loads[later].name }
+  }
+}
+
 pub type Interlocks {
   pub readonly leader_of: List<Size?>,  // The load that each one stops with.
 
   // For each load, an essential one that shedding it would stop, which may be itself.
   pub readonly essential_behind: List<Size?>,
 }
+  claim @essential_behind.size == @leader_of.size
+
+  // The marks go all the way up each chain.
+  claim every follower in 0..@leader_of.size {
+    if @leader_of[follower] is some(leader) {
+      leader < @leader_of.size
+        and (@essential_behind[follower] is none or @essential_behind[leader] is not none)
+    }
+  }
+
+// Whether it has just the links between running loads, and marks every essential load.
+pub spec fn Interlocks.is_for(self, loads: [Load], load_mw: [Megawatts]) -> Bool {
+  @leader_of.size == loads.size
+    and (every at, load in loads {
+      if load.essential { @essential_behind[at] is not none }
+    })
+    and every follower in 0..loads.size {
+      every leader in 0..loads.size {
+        (@leader_of[follower] == leader) == stops_with(loads, load_mw, follower, leader)
+      }
+    }
+}
 
 pub fn Interlocks.new(loads: [Load], load_mw: [Megawatts]) -> Interlocks {
+  proved require has_unique_names(loads) and load_mw.size == loads.size
+  claim result.is_for(loads, load_mw)
+
   leader_of = List.filled_by(loads.size, at => running_leader(loads, load_mw, at))
   var essential_behind: List<Size?> = List.filled(loads.size, none)
   for position, load in loads {
@@ -18,6 +59,14 @@ pub fn Interlocks.new(loads: [Load], load_mw: [Megawatts]) -> Interlocks {
     // Go up its chain, until that ends or meets a load that is already marked, as a ring does.
     var next: Size? = position
     while next is some(at) and essential_behind[at] is none {
+      invariant every follower in 0..loads.size {
+        if leader_of[follower] is some(leader) and essential_behind[follower] is not none {
+          essential_behind[leader] is not none or next == leader
+        }
+      }
+
+      invariant next == position or essential_behind[position] is not none
+
       essential_behind[at] = position
       next = leader_of[at]
     }
@@ -28,6 +77,12 @@ pub fn Interlocks.new(loads: [Load], load_mw: [Megawatts]) -> Interlocks {
 
 // A load at 0 MW has no leader, and is nobody's.
 fn running_leader(loads: [Load], load_mw: [Megawatts], follower: Size) -> Size? {
+  proved require has_unique_names(loads) and load_mw.size == loads.size
+  claim if result is some(leader) { leader < loads.size }
+  claim every leader in 0..loads.size {
+    (result == leader) == stops_with(loads, load_mw, follower, leader)
+  }
+
   name = try loads[follower].stops_with
   leader = loads.find_where(load => load.name == name)
     else panic("a study with an unknown stops_with is refused")

@@ -21,12 +21,40 @@ pub type Breakers {
     every earlier in 0..later { @sheds[earlier].load != @sheds[later].load }
   }
 
-  // A load is shed only by a stage that lists it, and never if it's vital.
+  // No load goes that is essential, or that would take an essential load with it.
+  claim spares_essentials(@table, @interlocks)
   claim every shed in @sheds {
-    shed.load < @table.stages_of.size
-      and @table.stages_of[shed.load].has(shed.stage)
-      and not @table.is_vital[shed.load]
+    shed.load < @table.stages_of.size and @interlocks.essential_behind[shed.load] is none
   }
+
+  // A load is shed only by a stage that lists it, or in its leader's step and after its leader.
+  claim every at, shed in @sheds {
+    match shed.leader {
+      none => @table.stages_of[shed.load].has(shed.stage)
+      some(leader) => @interlocks.leader_of[shed.load] == leader and goes_with(@sheds, at, leader)
+    }
+  }
+
+  // No load is left running once its leader has gone.
+  claim every shed in @sheds {
+    every load, leader in @interlocks.leader_of {
+      if leader == shed.load { @has_shed(load, shed.step) }
+    }
+  }
+
+// Whether the table leaves out every load whose shedding would stop an essential one.
+pub spec fn spares_essentials(table: Table, interlocks: Interlocks) -> Bool {
+  table.stages_of.size == interlocks.leader_of.size and every load, stages in table.stages_of {
+    interlocks.essential_behind[load] is none or stages.is_empty()
+  }
+}
+
+// Whether the leader was shed before the shed at this position, and in the same step.
+pub spec fn goes_with(sheds: [Shed], at: Int, leader: Int) -> Bool {
+  at < sheds.size and any earlier in 0..at {
+    sheds[earlier].load == leader and sheds[earlier].step == sheds[at].step
+  }
+}
 
 pub spec fn Breakers.has_shed(self, load: Int, by_step: Int) -> Bool {
   any shed in @sheds { shed.load == load and shed.step <= by_step }
@@ -48,7 +76,7 @@ fn Breakers.has_loads_left(self, stage: Size) -> Bool {
 // with them.
 fn Breakers.open(edit self, step: Int, stage: Size) {
   proved require every shed in @sheds { shed.step <= step }
-  claim @has_opened(stage, step)
+  claim @has_opened(stage, step) and identical(@interlocks, old @interlocks)
   claim identical(@table, old @table) and (old @sheds).is_prefix_of(@sheds)
   claim every at in old @sheds.size..@sheds.size {
     @sheds[at].step == step and @sheds[at].stage == stage
@@ -61,8 +89,22 @@ fn Breakers.open(edit self, step: Int, stage: Size) {
 
   // Each round takes the loads that stop directly with those of the round before.
   while followed < @sheds.size {
+    invariant old @sheds.size <= followed <= @sheds.size and @has_opened(stage, step)
+    invariant every at in 0..followed {
+      every load, leader in @interlocks.leader_of {
+        if leader == @sheds[at].load { @has_shed(load, @sheds[at].step) }
+      }
+    }
+
     round_end = @sheds.size
     for load, leader in @interlocks.leader_of {
+      invariant @has_opened(stage, step)
+      invariant every at in followed..round_end {
+        every done in 0..load {
+          if @interlocks.leader_of[done] == @sheds[at].load { @has_shed(done, step) }
+        }
+      }
+
       if @sheds[followed..round_end].any(shed => leader == shed.load)
           and not @sheds.any(shed => shed.load == load) {
         @sheds.push(Shed { step, stage, load, leader })
@@ -191,6 +233,8 @@ pub fn Protection.new(
   interlocks: Interlocks,
   step_ms: Size,
 ) -> Protection {
+  proved require spares_essentials(table, interlocks)
+  claim identical(result.breakers.interlocks, interlocks)
   claim identical(result.stages, stages) and result.step_ms == step_ms
   claim identical(result.breakers.table, table) and result.readings.is_empty()
 
@@ -220,6 +264,7 @@ pub fn Protection.read(edit self, step: Int, reading: Reading) {
   claim identical(@readings, old @readings + [reading])
   claim identical(@stages, old @stages) and @step_ms == old @step_ms
   claim identical(@breakers.table, old @breakers.table)
+  claim identical(@breakers.interlocks, old @breakers.interlocks)
   claim (old @breakers.sheds).is_prefix_of(@breakers.sheds)
 
   @readings = proof_only(@readings + [reading])

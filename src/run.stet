@@ -1,7 +1,8 @@
 // Runs one scenario under one shedding table, and judges it.
 import ./equipment { Limits, Thousandths }
+import ./interlock { stops_with }
 import ./plant { Plant }
-import ./protection { Protection, Shed, may_shed, sheds_when_due }
+import ./protection { Protection, Shed, goes_with, may_shed, sheds_when_due }
 import ./relay
 import ./scenario { Scenario }
 import ./shedding { Table }
@@ -87,12 +88,29 @@ pub fn simulate(mill: Study, scenario: Scenario, table: Table) -> Outcome {
   // The readings are one step apart.
   claim every step, reading in result.watch.readings { reading.ms == step * mill.step_ms }
 
-  // A load goes only by a stage that lists it in this table, and only when that stage's quantity
-  // has met its setting and delay in this run, and the breaker time has passed.
+  // A load goes only by a stage that lists it in this table, or else after the load that it stops
+  // with, and in the same step.
+  claim every at, shed in result.protection.breakers.sheds {
+    shed.load < table.stages_of.size and match shed.leader {
+      none => table.stages_of[shed.load].has(shed.stage)
+      some(leader) => stops_with(mill.loads, mill.cases[scenario.case].load_mw, shed.load, leader)
+        and goes_with(result.protection.breakers.sheds, at, leader)
+    }
+  }
+
+  // Once a running load has been shed, no load that stops with it is still running.
   claim every shed in result.protection.breakers.sheds {
-    shed.load < table.stages_of.size
-      and table.stages_of[shed.load].has(shed.stage)
-      and shed.is_justified(mill.stages, mill.step_ms, result.watch.readings)
+    every load in 0..mill.loads.size {
+      if stops_with(mill.loads, mill.cases[scenario.case].load_mw, load, shed.load) {
+        result.protection.breakers.has_shed(load, shed.step)
+      }
+    }
+  }
+
+  // A load goes only when its stage's quantity has met its setting and delay in this run, and the
+  // breaker time has passed.
+  claim every shed in result.protection.breakers.sheds {
+    shed.is_justified(mill.stages, mill.step_ms, result.watch.readings)
   }
 
   // Once those have been met, all of the stage's loads do go, unless the run has collapsed by then.

@@ -109,6 +109,7 @@ pub spec fn Case.lines_up_with(self, generators: [Generator], loads: [Load]) -> 
 
 spec fn Case.is_as_entered(self, file: StudyFile, entry: CaseEntry) -> Bool {
   @lines_up_with(file.generators, file.loads)
+    and @interlocks.is_for(file.loads, @load_mw)
     and @name == entry.name
     and identical(@process_steam_t_per_h, entry.process_steam_t_per_h)
     and identical(@boiler_max_t_per_h, entry.boiler_max_t_per_h else file.boiler.max_t_per_h)
@@ -139,12 +140,20 @@ pub type Study {
   pub readonly tables: List<NamedTable>,
 }
   claim every case in @cases { case.lines_up_with(@generators, @loads) }
+  claim every case in @cases { case.interlocks.is_for(@loads, case.load_mw) }
 
-  // Every essential load is vital, and the engineer's tables carry those marks.
+  // Every essential load is vital, and so is one that would take an essential load with it.
   claim @is_vital.size == @loads.size
   claim every at, load in @loads {
     if load.essential { @is_vital[at] }
   }
+  claim every case in @cases {
+    every at in 0..@loads.size {
+      if case.interlocks.essential_behind[at] is not none { @is_vital[at] }
+    }
+  }
+
+  // The engineer's tables carry those marks.
   claim every named in @tables { named.table.is_vital == @is_vital }
 
   // A run's last `settled_for_ms` comes after its generator has tripped, in whole steps too.
@@ -230,6 +239,12 @@ fn check(holds: Bool, message: Str) {
 }
 
 fn check_names(section: Str, names: [Name]) {
+  claim if succeeds {
+    every later in 0..names.size {
+      every earlier in 0..later { names[earlier] != names[later] }
+    }
+  }
+
   for at, name in names {
     check(not names[..at].has(name), "{section}: two are named \"{name}\"")
   }
@@ -345,6 +360,7 @@ fn resolve_stage(file: StudyFile, entry: StageEntry) -> Stage {
 }
 
 fn resolve_case(file: StudyFile, entry: CaseEntry) -> Case {
+  proved require interlock.has_unique_names(file.loads)
   claim if succeeds { result.is_as_entered(file, entry) }
 
   place = "case \"{entry.name}\""
@@ -430,6 +446,7 @@ fn resolve_table(
   is_vital: [Bool],
   entry: TableEntry,
 ) -> NamedTable {
+  proved require is_vital.size == file.loads.size
   proved require stages.size == file.stages.size
     and every at, stage in stages { file.stages[at].describes(stage) }
   claim if succeeds {
