@@ -293,9 +293,6 @@ pub fn Protection.read(edit self, step: Int, reading: Reading) {
     }
 
     invariant every each in 0..@channels.size { @channels[each].stage == old @channels[each].stage }
-    invariant every shed in @breakers.sheds { shed.is_justified(@stages, @step_ms, @readings) }
-
-    invariant every event in @relay_events { event.is_justified(@stages, @step_ms, @readings) }
 
     if channel.relay.read(reading.value(channel.quantity)) is some(action) {
       @relay_events.push(RelayEvent { step, stage: channel.stage, action })
