@@ -51,6 +51,21 @@ and its 25 t/h after 124 s. `tmp/main examples/low_steam.json --table proposed` 
 A load may be on one frequency stage and one pressure stage, and the search chooses both. The load
 goes with the stage whose breakers open first, and in the same step with the earlier in the study.
 
+## Interlocked loads
+A load with `stops_with` is shed in the same step as the load that it names, whether or not the table
+lists it, and counts like any other shed load. That works one way, and carries on down a chain or
+round a ring. A load at 0 MW in a case has no part in interlocks there.
+
+[examples/interlocks.json](examples/interlocks.json) is the first mill, with cane knives that stop with
+the shredder, and vinasse pumps that stop with the distillery. The table that cost 68.600 now costs
+96.800, and a search finds one that costs 76.400. With `--table proposed`, a timeline has:
+
+    1.120 s  relay 81-3 sheds shredder, 3.700 MW
+    1.120 s  cane knives stops with shredder, 1.800 MW
+
+**No table may list a load that would take an essential load with it** in any case. The search leaves
+such a load out, and a study whose own table lists it is refused.
+
 ## The study file
 Start from a copy of [examples/mill.json](examples/mill.json), whose numbers are made up. A field is
 required unless a default is shown in brackets. Each item of a list also has a `name`.
@@ -61,7 +76,7 @@ required unless a default is shown in brackets. Each item of a list also has a `
 | `limits` | `min_hz` and `max_hz`, where the generators trip; `settled_min_hz`, `settled_max_hz` and `settled_for_ms` (2000), the band to end in; `min_bar` |
 | `boiler` | `setpoint_bar`, `relief_bar`, `storage_kg_per_bar`, `firing_lag_s`, `max_t_per_h` |
 | `generators` | `rated_mva`, `inertia_s` (H, on that rating), `max_mw`, `droop_percent` (on `max_mw`), `governor_lag_s`, `turbine_lag_s`, `steam_t_per_mwh` |
-| `loads` | `mw`, `essential`, `weight` (1), `inertia_s` (0; the motors' H, on `mw`), `steam_t_per_h` (0; its part of the process steam), and `speed_exponent` (1): 0 for constant power, 1 for constant torque, up to 3 for fans and pumps |
+| `loads` | `mw`, `essential`, `weight` (1), `inertia_s` (0; the motors' H, on `mw`), `steam_t_per_h` (0; its part of the process steam), `stops_with` (none; another load's name), and `speed_exponent` (1): 0 for constant power, 1 for constant torque, up to 3 for fans and pumps |
 | `stages` | either `below_hz` or `below_bar`, which is between `min_bar` and `setpoint_bar`; `delay_ms`, `breaker_ms` |
 | `cases` | `generation_mw` for each running generator, `process_steam_t_per_h`, `load_mw` and `load_steam_t_per_h` for any load that differs from its `mw` or `steam_t_per_h`, `boiler_max_t_per_h` (the boiler's) |
 | `tables` (none) | your own tables: `shed` lists the loads of each stage |
@@ -108,9 +123,12 @@ Proved, for every study:
   frequency or pressure, over its stage's delay has been below that stage's setting. The stage sheds
   those of its loads that are left one breaker time after that first happens, no sooner and no later,
   unless the run has ended. Both times are rounded up to whole steps. No load is shed twice, even if
-  it is on two stages, or by a stage that doesn't list it.
+  it is on two stages.
+- **Interlocks.** Once a running load has been shed, no load that stops with it is still running. A load
+  goes only by a stage that lists it, or else in the same step as the load that it stops with, and
+  then only if neither is at 0 MW in that case.
 - **Essential loads.** A load that the study file marks essential is in no table that is read,
-  searched, run or handed to the report, and no run sheds it.
+  searched, run or handed to the report, and no run sheds it, even through an interlock.
 - **What is connected.** The model disconnects a load when its breaker opens, and the scenario's
   generator at the trip time, and nothing else. The trip comes before the last `settled_for_ms`.
 - **Steam.** At each step, the process steam is the case's, less the steam of each running load that
@@ -136,10 +154,12 @@ compiler couldn't prove safe are checked as the command runs.
 Only tested:
 - The physics, and setting it up from the study's numbers: against results worked out by hand, and to
   0.01 Hz and 0.01 bar against a separate Runge-Kutta model of a small mill, at 50 and 60 Hz and with
-  a case's `load_mw` and loads that free steam. That is at the default step, and the model sheds each
-  load when the run did, so it leaves out the error in the relays' timing. Nothing has been compared
-  with a real mill.
+  a case's `load_mw`, loads that free steam and interlocks. That is at the default step, and the model
+  opens each stage when the run did, so it leaves out the error in the relays' timing. Nothing has been
+  compared with a real mill.
 - Which stage sheds a load when the breakers of both its stages open in the same step.
+- The order in which interlocked loads go within a step, and that an interlock keeps a load out of the
+  tables only if it really would stop an essential one.
 - The defaults, and which files are accepted.
 - That a run fails only for a good reason, which reason is given, and the checks for trouble after
   the end of a run. The ten further minutes are tested against runs that are that much longer.

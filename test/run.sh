@@ -62,8 +62,11 @@ expect_refusal too_much_steam 'case "startup": its running loads take 30.000 t/h
 
 # The owner's studies with interlocks. The first is the third example.
 studies=$(dirname "$0")/interlocks
-expect_exit 0 "$PROGRAM" "$(dirname "$0")/../examples/interlocks.json" --table proposed
+example=$(dirname "$0")/../examples/interlocks.json
+expect_exit 0 "$PROGRAM" "$example" --table proposed
 diff "$studies/example.out" out
+expect_exit 0 "$PROGRAM" "$example" --max-tables 1000
+expect_text out 'This table survives 6 of 6 scenarios, with a disruption of 76.400.'
 
 expect_report chain 0 --table t
 expect_report ring 0 --table t
