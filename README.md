@@ -115,18 +115,20 @@ It leaves out voltage, motor stalling, drum level and the exhaust steam header. 
 tables, ahead of a full protection study.
 
 ## What is proved, and what is tested
+A *run* is one scenario under one table, up to `duration_ms`. A *reading* is its frequency and pressure
+at one step. Nothing is proved about what happens after a run ends.
+
 Proved, for every study:
 - **Reading.** A study that is accepted has every case in the file, each with the numbers entered for
   it, and the file's times, `nominal_hz`, limits, boiler, generators, loads and stages. Each of your
   own tables has just the loads that you listed, on the stages where you listed them.
-- **Relays.** In a run, a relay trips only after every reading of its own quantity, that run's
-  frequency or pressure, over its stage's delay has been below that stage's setting. The stage sheds
-  those of its loads that are left one breaker time after that first happens, no sooner and no later,
-  unless the run has ended. Both times are rounded up to whole steps. No load is shed twice, even if
-  it is on two stages.
+- **Relays.** A relay trips only after the frequency or pressure that it reads has stayed below its
+  setting for its whole delay. Exactly one breaker time after that first happens, its stage's remaining
+  loads go, unless the run has ended. Both times are rounded up to whole steps. No load is shed twice,
+  even if it is on two stages.
 - **Interlocks.** Once a running load has been shed, no load that stops with it is still running. A load
-  goes only by a stage that lists it, or else in the same step as the load that it stops with, and
-  then only if neither is at 0 MW in that case.
+  goes only by a stage that lists it, or in the same step as the load that it stops with. An interlock
+  does nothing in a case where either load is at 0 MW.
 - **Essential loads.** A load that the study file marks essential is in no table that is read,
   searched, run or handed to the report, and no run sheds it, even through an interlock.
 - **What is connected.** The model disconnects a load when its breaker opens, and the scenario's
@@ -138,15 +140,18 @@ Proved, for every study:
 - **Extremes.** A run's lowest and highest frequency and lowest pressure are those of its readings.
   Until a collapse, each reading is the model's own frequency and pressure at that step.
 - **Scores.** Each tested table is run once on every case alone, and once with the trip of each
-  running generator, except a trip that leaves no generator running. Its score is how many of those
-  runs fail, and the megawatts that they shed, as in each case, times the weights.
+  running generator, except a trip that leaves no generator running. Its failures and its disruption
+  are added up over just those runs, with each case's own megawatts.
 - **The choice.** If any tested table survives, the chosen one does, and no tested survivor has a
   lower disruption. No tested table fails fewer scenarios. Your own tables are always among those
   that a search tests. The report describes the chosen one, or the one that `--table` names.
-- **The step.** The table that is described, and in a search each of your own, survives at your
-  `step_ms` exactly when it survives at 1 ms.
 - **The exit code.** Once the report is printed, the code is 0 if the table that it describes
-  survives all those scenarios, and 1 if it doesn't. A study that is refused gives 2.
+  survives every scenario but the blackouts, and 1 if it doesn't. A study that is refused gives 2.
+
+Checked each time the command runs:
+- **The step.** The printed table, and in a search each of your own, is run again at 1 ms. It is proved
+  that you get no report if a table survives at one step and fails at the other. Only the whole table's
+  verdict is compared, so the loads shed, the disruption and the best table may differ at 1 ms.
 
 The proofs are about commands that finish, so they don't rule out a crash. Indexes and sums that the
 compiler couldn't prove safe are checked as the command runs.
@@ -162,7 +167,8 @@ Only tested:
   tables only if it really would stop an essential one.
 - The defaults, and which files are accepted.
 - That a run fails only for a good reason, which reason is given, and the checks for trouble after
-  the end of a run. The ten further minutes are tested against runs that are that much longer.
+  the end of a run. The ten further minutes are tested against runs that are that much longer. If the
+  governors hunt, those checks can misjudge the steam either way: see [REVIEWS.md](REVIEWS.md).
 - The report's text: its names, numbers, verdict lines and timelines.
 - How ties between tables are broken, and that a search with enough budget tests every table. One
   that is cut short may miss a better table.
