@@ -53,3 +53,62 @@ Two bugs, both in mills whose governors hunt inside the settled band. None found
 - Odd `stops_with` values, repeated keys, accents and control characters, files that were empty, cut
   short or doubled, no loads, no stages, decimals in `min_bar`, and a full disk. All were handled.
 - A search with a chain of 1,000 loads took 14 s, and one table over a whole day took 20 s.
+
+## 2027-01-08, at 06491f7 (a second look)
+Two more bugs, both false failures that come from the length of a step. I found no new false "survives".
+The code hasn't changed since the review above, so its two bugs are still open.
+
+### Bugs
+**1. A search says that every possible table fails, although one survives at 1 ms.**
+- Input: examples/mill.json with `min_hz` 58 and `step_ms` 50. Run it with `--max-tables 20000`.
+- Right answer: a surviving table, or a refusal that asks for a shorter step. Rule 8 in NOTES.md says
+  that a table that I'm told fails does so at 1 ms too, and a long step is accepted only "if it changes
+  no verdict". With `step_ms` 5 or 1, the same search finds a survivor at 154.200, and exits with 0.
+- What it did: `Tested 16,384 tables, and there are no others` and `NO TESTED TABLE SURVIVES`, exit code 1,
+  and no word about the step. README.md warns that the best table may differ at 1 ms, but here the
+  engineer is told that no table can save the mill.
+- It happens at the default step too, though rarely: in 2 of 266 small mills whose `min_hz` I moved to
+  the edge. Take examples/mill.json with only "wet bagasse", no `tables`, `min_hz` 58.19, every
+  `breaker_ms` 83, and every load essential but the mill tandem, shredder and centrifuges. None of its
+  64 tables survives, but with `step_ms` 1, one does, at 170.800.
+
+**2. A mill whose swings die out is failed for drifting, unless it lists a generator that never runs.**
+- Input: examples/mill.json with `droop_percent` 2.5, `governor_lag_s` 0.6 and `turbine_lag_s` 0.4 on both
+  generators, and a settled band of 59.2 to 60.8 Hz. Give it just one case, with both generators at 10 MW
+  and 40 t/h of process steam. Run it with `--table installed`.
+- Right answer: it survives. In a run of an hour at 1 ms, the frequency stays within 59.25 to 60.75 Hz
+  from 28 s on. NOTES.md lets the ten further minutes misjudge a swing only within about 0.01 Hz of a
+  limit, and this one is 0.07 Hz clear.
+- What it did: the trip of TG1 `FAILS: frequency is drifting out of the band`, and the exit code is 1,
+  with `step_ms` 1 too. It takes a band of 60 ± 0.84 Hz to pass, where the mill needs ± 0.73.
+- Now add a third generator that no case runs: `rated_mva` 5, `inertia_s` 2, `max_mw` 4, `droop_percent` 4,
+  `governor_lag_s` 0.02, `turbine_lag_s` 0.3 and `steam_t_per_mwh` 8. Every number in the extremes is the
+  same, but the table survives, and the exit code is 0. A stopped machine can't save a mill. It changed a
+  scenario's result in 26 of 6,000 mills with random governors, most of them within 0.01 Hz of a limit.
+
+### Known gaps, for the owner to decide
+- **The second example fails if it is run for three or four minutes.** examples/low_steam.json with
+  `--table proposed` survives with `duration_ms` 150000 or 250000. From 155000 to 245000, "full crush"
+  with the trip of TG2 is "drifting out of the band", though it never leaves the band in an hour. At
+  180000, a search recommends a table at 77.400 in place of that one at 75.000. NOTES.md allows cautious
+  estimates, but the report words them as facts.
+- **A boiler that holds a lower pressure for good is "running out".** In examples/mill.json, give "wet
+  bagasse" 155 t/h. The pressure levels off at 62.1 bar, against a `min_bar` of 58, but none of the 16,384
+  tables survives. The installed one still fails in a run of an hour, and survives in one of four hours.
+- **A load that takes only steam can't be shed, and the report says that it was.** In
+  examples/low_steam.json, move the distillery's 25 t/h to a new load, "evaporators", at 0 MW, and put
+  that on 63-1 instead. The timeline has `relay 63-1 sheds evaporators, 0.000 MW`, but no steam is freed,
+  and the table fails. At 0.001 MW it survives. NOTES.md has that rule, but the command gives
+  no warning.
+- **One quick governor slows a whole search, even if it never runs.** Adding bug 2's stopped generator to
+  examples/mill.json takes the search from 4 s to 29 s. With `step_ms` 1, giving TG1 a `governor_lag_s`
+  of 0.005 takes it from 11 s to 150 s.
+
+### What else was tried
+- 600 variants of the three examples, with late trips, idling generators, and delays of 0, 1 and 83 ms.
+  In the 598 that were accepted, each timeline kept to its delays and breaker times. The results didn't
+  change when the lists were shuffled, the mill was scaled to 50 Hz, or each case was entered twice.
+- Searches of examples/low_steam.json without its table, with each load that can be shed split into as
+  many as four. All found a survivor. The first mill in test/large.sh took 91 s at the default budget.
+- A byte order mark, CRLF, Latin-1, UTF-16, a folder, a link, a loop of links, a pipe, odd spellings of
+  numbers, nulls, a key repeated through an escape, and bad flags. Each was read or clearly refused.
