@@ -1,0 +1,142 @@
+// Checks verdicts against the owner's rule for the time after a run, carried out in the plainest
+// way: by going on with the run's own steps.
+import ./equipment { SpeedExponent, Stage }
+import ./plant { Plant }
+import ./run { Failure, Outcome }
+import ./samples
+import ./scenario { Scenario }
+import ./study { Study }
+
+fn plant_at_end(mill: Study, tripped: Size?, ran: Outcome) -> Plant {
+  var plant = Plant(mill, mill.cases[0])
+  if tripped is some(at) { plant.trip_generator(at) }
+  for step in 0..=ran.watch.latest.ms / mill.step_ms {
+    if step > 0 { plant.step() }
+    for shed in ran.protection.breakers.sheds {
+      if shed.step == step { plant.shed_load(shed.load) }
+    }
+  }
+
+  plant
+}
+
+fn stages_with_loads_left(mill: Study, ran: Outcome) -> List<Size> {
+  sheds = ran.protection.breakers.sheds
+  List.filled_by(mill.stages.size, at => Size(at)).filter(stage => {
+    mill.tables[0].table.loads_of(stage).any(load => sheds.all(shed => shed.load != load))
+  })
+}
+
+fn is_timing(ran: Outcome, stage: Size) -> Bool {
+  ran.protection.relay_events.last_where(event => event.stage == stage) is some(latest)
+    and latest.action is not :resets
+}
+
+// The limits are stricter by `slack_hz` and `slack_bar`, which may be negative.
+fn plain_verdict(
+  mill: Study,
+  tripped: Size?,
+  ran: Outcome,
+  slack_hz: F64,
+  slack_bar: F64,
+) -> List<Failure> {
+  left = stages_with_loads_left(mill, ran)
+  if left.any(stage => is_timing(ran, stage)) { return [:still_shedding] }
+
+  limits = mill.limits
+  stages: List<Stage> = left.map(at => mill.stages[at])
+  var plant = plant_at_end(mill, tripped, ran), lowest = List.filled(61, F64.infinity())
+  for minute in 1..=60 {
+    for _ in 0..60_000 / mill.step_ms {
+      plant.step()
+      hz = plant.hz()
+      bar = plant.bar - slack_bar
+      if bar < limits.min_bar { return [:steam_running_out] }
+      if hz - slack_hz < limits.settled_min_hz { return [:drifting] }
+      if hz + slack_hz > limits.settled_max_hz { return [:drifting] }
+      for stage in stages {
+        value = if stage.quantity is :pressure { bar } else { hz - slack_hz }
+        if value < stage.below { return [:about_to_shed] }
+      }
+
+      if bar < lowest[minute] { lowest[minute] = bar }
+    }
+
+    if minute >= 10 and lowest[minute - 1] - lowest[minute] <= 0.005 - slack_bar { return [] }
+  }
+
+  [:steam_running_out]
+}
+
+// Only a mill within 0.01 Hz or 0.0005 bar of a limit may be judged either way.
+fn expect_plain_verdict(mill: Study, tripped: Size?) {
+  ran = run.simulate(mill, Scenario { case: 0, tripped }, mill.tables[0].table)
+  watch = ran.watch
+  if watch.steam_lost_ms is not none or watch.collapse is not none or not watch.has_settled() {
+    return
+  }
+
+  var allowed = List<List<Failure>>()
+  for slack_hz in [0.0, -0.01, 0.01] {
+    for slack_bar in [0.0, -0.0005, 0.0005] {
+      if allowed.has(ran.failures) { break }
+      allowed.push_unique(plain_verdict(mill, tripped, ran, slack_hz, slack_bar))
+    }
+  }
+
+  expect allowed.has(ran.failures)
+}
+
+table Drum | kg_per_bar: Int {
+  small    | 30
+  usual    | 120
+  large    | 300
+  huge     | 2000
+}
+
+table Length | ms: Int {
+  short      | 2500
+  usual      | 20_000
+  odd        | 21_000
+  long       | 180_000
+}
+
+table Governors | droop_percent: F64 {
+  calm          | 4.0
+  lively        | 1.5
+  hunting       | 0.8
+}
+
+type Dispatch = Int where 3 <= it <= 8
+type Headroom = Int where 0 <= it <= 20
+type MinBar = Int where 50 <= it <= 58
+type Position = Int where 0 <= it <= 1
+
+test "a scenario gets the verdict and the reason that a longer run gives it" (
+  a: Dispatch,
+  b: Dispatch,
+  tripped: Position?,
+  exponent: SpeedExponent,
+  governors: Governors,
+  drum: Drum,
+  headroom: Headroom,
+  min_bar: MinBar,
+  length: Length,
+  uses_pressure_stage: Bool,
+) {
+  set_time_limit(120s)
+  on_pressure = if uses_pressure_stage { `"irrigation"` } else { "" }
+  mill = samples.varied([
+    samples.pressure_stage,
+    (`["mill"]`, "[\"mill\"], \"steam\": [{on_pressure}]"),
+    (`"A": 6, "B": 4`, "\"A\": {a}, \"B\": {b}"),
+    (`exponent": 0`, "exponent\": {exponent}"),
+    (`percent": 4`, "percent\": {governors.droop_percent}"),
+    (`percent": 5`, "percent\": {governors.droop_percent}"),
+    ("20000", "{length.ms}"),
+    (`bar": 1000`, "bar\": {drum.kg_per_bar}"),
+    (`"max_t_per_h": 200`, "\"max_t_per_h\": {36 + 5 * a + 6 * b + headroom}"),
+    (`"min_bar": 50`, "\"min_bar\": {min_bar}"),
+  ])
+  expect_plain_verdict(mill, tripped)
+}
