@@ -1,10 +1,7 @@
 # Notes
 
 ## Open questions
-- What should happen when an essential load stops with a load that can be shed? The interlock ticket
-  would shed both, and rule 3 forbids that. To keep rules 3 and 9, no table may list a load that would
-  take an essential one with it in any case, directly or down a chain. The search leaves such a load
-  out, and a study whose own table lists it is refused, with both names. The interlock itself is accepted.
+None.
 
 ## Rules that must always hold
 1. A relay trips only after its own quantity, frequency or pressure, has stayed below its setting for
@@ -19,6 +16,10 @@
 8. If I'm told that a table survives, or that it fails, it does so in steps of 1 ms too.
 9. Once a running load has been shed, no load that stops with it is still running.
 10. A load that the table doesn't list goes only in the step when the load that it stops with goes.
+11. A scenario that survives meets no trouble for ten more minutes, nor until its pressure has stopped
+    falling.
+12. A scenario fails for trouble after its run only if it would really meet that trouble, or its
+    pressure is still falling after an hour.
 
 ## Other rules
 - Disruption is the megawatts that a table really sheds, each times its load's weight, added up over
@@ -26,9 +27,7 @@
 - The trip of a case's only generator is reported as a blackout, and left out of the choice and the
   exit code, so a mill with a blackout can exit with 0.
 - One table has to survive every case.
-- An estimate of trouble after the end fails a scenario, even if a longer run would have held.
 - A mill whose governors hunt inside the settled band can survive, even if the swings never die out.
-- A run is followed for ten minutes past its end, and no further. No stage acts in that time.
 - A long step is accepted if it changes no verdict, although it makes the relays late.
 - A stage gives exactly one of `below_hz` and `below_bar`. `below_bar` is above `min_bar` and below
   `setpoint_bar`, and can't equal either.
@@ -47,7 +46,7 @@
 - A timeline gives `min_bar` with decimals only if it has them.
 - A stage whose loads have all been shed stays in the timeline, but doesn't fail a scenario by timing
   at the end or picking up after it. A load at 0 MW hasn't gone until a stage sheds it.
-- A run that ends with its steam running out is given that reason, even if a pressure stage is timing.
+- A stage that has tripped, but whose breakers haven't opened when the run ends, is still timing.
 - The search chooses each load's frequency stage and pressure stage, either of which may be none. It
   never changes a stage's settings.
 - Between survivors of equal disruption, the table with fewer listings wins, and then the one that was

@@ -20,10 +20,10 @@ The first search begins:
     The least disruptive tested table that survives
       Stage     Below   Delay  Breaker  Sheds
       81-1   59.00 Hz  100 ms    60 ms  irrigation
-      81-2   58.30 Hz  100 ms    60 ms  distillery
-      81-3   57.60 Hz  100 ms    60 ms  shredder
+      81-2   58.30 Hz  100 ms    60 ms  -
+      81-3   57.60 Hz  100 ms    60 ms  shredder, distillery
 
-    This table survives 6 of 6 scenarios, with a disruption of 68.600.
+    This table survives 6 of 6 scenarios, with a disruption of 62.200.
 
 *Disruption* is the megawatts shed, each times its load's weight, added up over the scenarios. The
 exit code is 0 if the printed table survives, 1 if it doesn't, and 2 for a mistake in the input or a
@@ -57,8 +57,8 @@ lists it, and counts like any other shed load. That works one way, and carries o
 round a ring. A load at 0 MW in a case has no part in interlocks there.
 
 [examples/interlocks.json](examples/interlocks.json) is the first mill, with cane knives that stop with
-the shredder, and vinasse pumps that stop with the distillery. The table that cost 68.600 now costs
-96.800, and a search finds one that costs 76.400. With `--table proposed`, a timeline has:
+the shredder, and vinasse pumps that stop with the distillery. They raise its table's cost from 68.600
+to 96.800, and a search finds one that costs 71.000. With `--table proposed`, a timeline has:
 
     1.120 s  relay 81-3 sheds shredder, 3.700 MW
     1.120 s  cane knives stops with shredder, 1.800 MW
@@ -83,14 +83,21 @@ required unless a default is shown in brackets. Each item of a list also has a `
 
 ## What survives
 A scenario fails if the pressure ever falls below `min_bar`, if the frequency ever leaves `min_hz` to
-`max_hz`, or if it isn't in the settled band for the last `settled_for_ms`. It also fails if it ends
-while heading for trouble: the boiler can't catch up before `min_bar`, the generators can't balance
-the load inside the band, or a stage is still timing. Those are estimates, which can fail a mill
-that would have held, so a longer `duration_ms` may clear one or raise one.
+`max_hz`, or if it isn't in the settled band for the last `settled_for_ms`.
 
-A scenario that passes all that is followed for ten more minutes, which aren't in the extremes or the
-timeline. It fails if, in that time, the pressure falls below `min_bar`, the frequency leaves the
-settled band or another stage picks up, or if the mill then draws more steam than the boiler can make.
+If it hasn't failed within its run, but a stage is still timing at the end, it fails for that, whatever
+its steam is doing. Otherwise it is followed past the end, with no stage acting. That time isn't in the
+extremes or the timeline.
+- The first trouble that it meets fails it, and gives the reason: the pressure below `min_bar`, the
+  frequency outside the settled band, or a stage picking up. A tie goes by that order.
+- It survives at the end of the first minute, from the tenth after the run, in which its pressure isn't
+  falling. *Falling* means that the minute's lowest pressure is more than 0.005 bar below the previous
+  minute's lowest. So a boiler that levels off above `min_bar` survives.
+- If the pressure is still falling in the sixtieth minute, it fails with `steam is running out`.
+
+**Trouble that comes after the following stops is unseen, and a pressure that takes over an hour to
+level off fails.** A longer `duration_ms` looks further ahead.
+
 A stage whose loads have all been shed never fails a scenario by timing or by picking up.
 
 A long `step_ms` makes the relays late. So the printed table, and in a search each of your own, is
@@ -167,8 +174,7 @@ Only tested:
   tables only if it really would stop an essential one.
 - The defaults, and which files are accepted.
 - That a run fails only for a good reason, which reason is given, and the checks for trouble after
-  the end of a run. The ten further minutes are tested against runs that are that much longer. If the
-  governors hunt, those checks can misjudge the steam either way: see [REVIEWS.md](REVIEWS.md).
+  the end of a run. Those verdicts are tested against runs that go on for up to an hour.
 - The report's text: its names, numbers, verdict lines and timelines.
 - How ties between tables are broken, and that a search with enough budget tests every table. One
   that is cut short may miss a better table.

@@ -262,26 +262,3 @@ fn Plant.step_steam(edit self) {
   // The safety valves vent whatever would raise the pressure above their setting.
   @bar = (@bar + (@made_t_per_h - drawn) * (@step_s / storage)).clamp(0.0, @boiler.relief_bar)
 }
-
-// A cautious estimate of the lowest pressure that is still to come, if the steam that is drawn
-// stays as it is. It's none if the boiler can never catch up.
-pub fn Plant.lowest_bar_ahead(self) -> F64? {
-  drawn = @drawn_t_per_h()
-  if drawn > @boiler_max_t_per_h + equipment.rounding { return none }
-
-  // Below the setpoint, the firing closes a shortfall at least as fast as its lag alone would.
-  shortfall = max(drawn - @made_t_per_h, 0.0)
-  min(@bar, @boiler.setpoint_bar) - shortfall * @boiler.firing_lag_s / @storage()
-}
-
-// Whether, at this pressure, the power that the governors would end up giving matches the load at
-// some frequency in the band.
-pub fn Plant.can_balance(self, low_hz: F64, high_hz: F64, bar: F64) -> Bool {
-  @steady_surplus_mw(low_hz, bar) >= -equipment.rounding
-    and @steady_surplus_mw(high_hz, bar) <= equipment.rounding
-}
-
-fn Plant.steady_surplus_mw(self, hz: F64, bar: F64) -> F64 {
-  speed = hz / @nominal_hz
-  @units.sum(unit => unit.asked_mw(speed)) * (bar / @boiler.setpoint_bar) - @load_mw(speed)
-}

@@ -51,8 +51,6 @@ test "at 50 Hz, the first fall and the droop are shares of 50" {
   expect plant.hz() == 50.0 and is_near(plant.first_hz_per_s(), -50.0 * 2.0 / 160.0, 0.001)
   plant.wait(600_000)
   expect is_near(plant.hz(), 50.0 * (1.0 - 2.0 / 410.0), 1e-5)
-  expect plant.can_balance(49.75, 49.76, 60.0)
-  expect not plant.can_balance(49.76, 51.0, 60.0) and not plant.can_balance(49.0, 49.75, 60.0)
 }
 
 test "a case's load_mw sets a load's power, and its inertia stays unless it is stopped" {
@@ -93,12 +91,6 @@ test "the safety valves hold the pressure after a large load is lost" {
   }
 
   expect highest_bar == 66.0
-}
-
-test "pressure above the setpoint isn't counted on to last" {
-  var plant = start([(`"A": 6, "B": 4`, `"A": 10, "B": 8`)])
-  plant.wait(10_000)
-  expect plant.bar > 60.05 and plant.lowest_bar_ahead() == 60.0
 }
 
 test "a plant that changes to longer steps in mid-swing keeps to the same path" {

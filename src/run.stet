@@ -1,5 +1,6 @@
 // Runs one scenario under one shedding table, and judges it.
-import ./equipment { Limits, Thousandths }
+import ./aftermath { Bounds }
+import ./equipment { Thousandths }
 import ./interlock { stops_with }
 import ./plant { Plant }
 import ./protection { Protection, Shed, goes_with, may_shed, sheds_when_due }
@@ -8,9 +9,6 @@ import ./scenario { Scenario }
 import ./shedding { Table }
 import ./study { Case, Study }
 import ./watch { Reading, Watch }
-
-// How long the physics is followed past the end of a run that would otherwise survive.
-const run_on_ms = 600_000
 
 pub type Failure =
   | steam_lost(ms: Int)
@@ -215,44 +213,14 @@ fn judge(mill: Study, watch: Watch, plant: Plant, protection: Protection) -> Lis
   }
 
   if not watch.has_settled() { failures.push(:unsettled) }
-  if failures.is_empty() and trouble_ahead(watch.limits, plant, protection) is some(failure) {
-    failures.push(failure)
+  if not failures.is_empty() { return failures }
+  if protection.is_busy() { return [:still_shedding] }
+
+  bounds = Bounds {
+    limits: watch.limits,
+    stage_hz: protection.next_setting(:frequency),
+    stage_bar: protection.next_setting(:pressure),
   }
 
-  if failures.is_empty() and run_on(mill, plant, protection) is some(failure) {
-    failures.push(failure)
-  }
-
-  failures
-}
-
-// A run is short beside a boiler's lag, so one mustn't pass just because it ended in time.
-fn trouble_ahead(limits: Limits, plant: Plant, protection: Protection) -> Failure? {
-  bar = plant.lowest_bar_ahead() else return :steam_running_out
-  if bar < limits.min_bar { return :steam_running_out }
-  if not plant.can_balance(limits.settled_min_hz, limits.settled_max_hz, bar) { return :drifting }
-  if protection.is_busy() { return :still_shedding }
-  none
-}
-
-// The estimates above take the plant to be near rest, and miss a dip, a swing or an undershoot that
-// is still to come. So this goes on stepping it, and returns the first trouble that it meets. It
-// takes the longest steps that it may, since a search does this for most of its runs.
-fn run_on(mill: Study, take at_end: Plant, protection: Protection) -> Failure? {
-  limits = mill.limits
-  step_ms = mill.longest_step_ms()
-  next_hz = protection.next_setting(:frequency)
-  next_bar = protection.next_setting(:pressure)
-  var plant = at_end
-  plant.set_step(mill.generators, step_ms)
-  for _ in 0..relay.steps_for(run_on_ms, step_ms) {
-    plant.step()
-    if not (plant.bar >= limits.min_bar) { return :steam_running_out }
-    if not (limits.settled_min_hz <= plant.hz() <= limits.settled_max_hz) { return :drifting }
-    if next_hz is some(hz) and plant.hz() < hz { return :about_to_shed }
-    if next_bar is some(bar) and plant.bar < bar { return :about_to_shed }
-  }
-
-  // A large drum can hide a boiler that is too small for longer than that.
-  if plant.lowest_bar_ahead() is none { :steam_running_out } else { none }
+  if aftermath.follow(mill, plant, bounds) is some(failure) { [failure] } else { [] }
 }

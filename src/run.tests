@@ -10,12 +10,6 @@ fn outcome(edits: [(Str, Str)], tripped: Size? = none) -> Outcome {
   simulate(mill, Scenario { case: 0, tripped }, mill.tables[0].table)
 }
 
-fn trouble_at_start(edits: [(Str, Str)]) -> Failure? {
-  mill = varied(edits)
-  protection = Protection(mill.stages, mill.tables[0].table, mill.cases[0].interlocks, mill.step_ms)
-  trouble_ahead(mill.limits, Plant(mill, mill.cases[0]), protection)
-}
-
 test "a small deficit is survived without shedding" {
   ran = outcome([])
   expect ran.survives() and ran.disruption == 0 and ran.protection.relay_events.is_empty()
@@ -93,29 +87,50 @@ test "a pressure that will cross the limit after the run fails" {
 }
 
 test "a deficit that is too small to show within the run fails" {
-  ran = outcome([(`{"A": 6, "B": 4}`, `{"A": 10}`), (`"mw": 4`, `"mw": 2.01`)])
+  edits = [(`{"A": 6, "B": 4}`, `{"A": 10}`), (`"mw": 4`, `"mw": 2.01`)]
+  ran = outcome(edits + [no_shedding])
   expect ran.watch.latest.hz > 59.8 and ran.failures == [:drifting]
+
+  // The first trouble gives the reason, however soon the next one comes. In a tie it's the band.
+  (below_hz, failure) =
+    each((59.0, Failure.about_to_shed), (58.501, Failure.about_to_shed), (58.5, Failure.drifting))
+  expect outcome(edits + [(`"below_hz": 59`, "\"below_hz\": {below_hz}")]).failures == [failure]
 }
 
-test "the balance ahead has to be inside the settled band, and not just the trip limits" {
-  // The droop lines meet the load at 59.71 Hz when it imports, and at 60.88 Hz when it exports.
-  exporting = (`"A": 6, "B": 4`, `"A": 10, "B": 8`)
-  expect trouble_at_start([("58.5", "59.7")]) is none
-  expect trouble_at_start([("58.5", "59.72")]) == :drifting
-  expect trouble_at_start([exporting, ("61.5", "60.89")]) is none
-  expect trouble_at_start([exporting, ("61.5", "60.87")]) == :drifting
+test "a frequency that creeps on has to stay in the settled band, and not just the trip limits" {
+  // With these rotors, it takes minutes to reach 59.707 Hz when it imports, and 60.878 Hz when it
+  // exports.
+  heavy: List<(Str, Str)> = [
+    (`"inertia_s": 4`, `"inertia_s": 1000`),
+    (`bar": 1000`, `bar": 100000`),
+  ]
+  exporting = heavy + [(`"A": 6, "B": 4`, `"A": 10, "B": 8`)]
+  expect outcome(heavy + [("58.5", "59.7")]).survives()
+  expect outcome(heavy + [("58.5", "59.72")]).failures == [:drifting]
+  expect outcome(exporting + [("61.5", "60.89")]).survives()
+  expect outcome(exporting + [("61.5", "60.87")]).failures == [:drifting]
 }
 
-test "the balance ahead is judged at the pressure that is still to come" {
-  // A needs 59.4 bar to make 9.9 MW. The slow boiler will sag by 4.5 * 600 / 3600 = 0.75 bar.
-  nearly_full = [(`{"A": 6, "B": 4}`, `{"A": 9}`), (`"mw": 4`, `"mw": 1.9`)]
-  expect outcome(nearly_full).survives()
-  ran = outcome(nearly_full + [(`lag_s": 20`, `lag_s": 600`)])
-  expect ran.watch.lowest_bar > 59.9 and ran.failures == [:drifting]
+test "a sag in the pressure that is still to come fails a mill only if it pulls the frequency down" {
+  // A needs 59.4 bar to make 9.9 MW. The slower the boiler, the deeper it sags.
+  nearly_full: List<(Str, Str)> = [
+    no_shedding,
+    (`{"A": 6, "B": 4}`, `{"A": 9}`),
+    (`"mw": 4`, `"mw": 1.9`),
+  ]
+  (lag_s, holds) = each((20, true), (600, true), (1200, false))
+  edits = nearly_full + [(`lag_s": 20`, "lag_s\": {lag_s}")]
+  ran = outcome(edits)
+  expect ran.watch.lowest_bar > 59.9
+  expect if holds { ran.survives() } else { ran.failures == [:drifting] }
+  expect (outcome(edits + [("20000", "3600000")]).watch.collapse is none) == holds
 }
 
-test "a run that ends while a relay is timing fails" {
-  ran = outcome([(`"below_hz": 59, "delay_ms": 100`, `"below_hz": 59.9, "delay_ms": 30000`)])
+test "a run that ends while a relay is timing fails for that, whatever its steam is doing" {
+  ran = outcome([
+    (`"below_hz": 59, "delay_ms": 100`, `"below_hz": 59.9, "delay_ms": 30000`),
+    (`"max_t_per_h": 200`, each(`"max_t_per_h": 200`, `"max_t_per_h": 95`)),
+  ])
   expect ran.failures == [:still_shedding]
 }
 
@@ -318,6 +333,7 @@ test "a stage of either kind frees its load's steam" {
   short_of_steam = [
     (`"A": 6`, `"A": 5`),
     (`"max_t_per_h": 200`, `"max_t_per_h": 86`),
+    (`"min_bar": 50`, `"min_bar": 55`),
     (`"below_bar": 59`, each(`"below_bar": 59`, `"below_hz": 59.8`)),
   ]
   edits = irrigation_on_pressure + short_of_steam

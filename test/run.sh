@@ -31,9 +31,9 @@ expect_text out 'This table survives 6 of 6 scenarios, with a disruption of 142.
 # A short search finds a table as good as the best of them all.
 expect_exit 0 "$PROGRAM" "$example" --max-tables 16384
 expect_text out 'Tested 16,384 tables, and there are no others.'
-expect_text out 'This table survives 6 of 6 scenarios, with a disruption of 68.600.'
+expect_text out 'This table survives 6 of 6 scenarios, with a disruption of 62.200.'
 expect_exit 0 "$PROGRAM" "$example" --max-tables 200
-expect_text out 'This table survives 6 of 6 scenarios, with a disruption of 68.600.'
+expect_text out 'This table survives 6 of 6 scenarios, with a disruption of 62.200.'
 
 # The owner's studies with pressure stages, and the whole report for each.
 studies=$(dirname "$0")/pressure
@@ -46,7 +46,7 @@ expect_report() {
 }
 
 expect_report search 0
-expect_report load_steam 1 --table t
+expect_report load_steam 0 --table t
 expect_report too_late 1 --table t
 expect_report same_step 0 --table t
 expect_report end_of_run 1 --table t
@@ -66,7 +66,7 @@ example=$(dirname "$0")/../examples/interlocks.json
 expect_exit 0 "$PROGRAM" "$example" --table proposed
 diff "$studies/example.out" out
 expect_exit 0 "$PROGRAM" "$example" --max-tables 1000
-expect_text out 'This table survives 6 of 6 scenarios, with a disruption of 76.400.'
+expect_text out 'This table survives 6 of 6 scenarios, with a disruption of 71.000.'
 
 expect_report chain 0 --table t
 expect_report ring 0 --table t

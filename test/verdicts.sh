@@ -41,3 +41,9 @@ done
 
 # This stays in the band for an hour.
 sed 's/300000/180000/' "$low_steam" | expect_report three_minutes 0 --table proposed
+
+# One boiler levels off within the hour, and the other doesn't.
+expect_report levels_off 1 --table installed < "$studies/levels_off.json"
+
+# The first trouble gives the reason: the pressure reaches its stage before it reaches min_bar.
+sed 's/300000/30000/' "$low_steam" | expect_report stage_to_come 1 --table proposed

@@ -3,14 +3,14 @@ Table "t"
   81-1     59.00 Hz   100 ms    60 ms  distillery
   63-1   63.125 bar  2001 ms    58 ms  distillery, knives
 
-This table FAILS 1 of 2 scenarios, with a disruption of 30.000.
+This table survives 2 of 2 scenarios, with a disruption of 30.000.
 That leaves out 2 trips of a case's only generator, which no table can survive.
 
 Extremes
   Case       Trip  Min Hz  Max Hz  End Hz  Min bar  Shed MW  Result
   importing  -      58.47   60.00   59.31     62.9    3.500  survives
   importing  TG1        -       -       -        -        -  BLACKOUT: no generator is left
-  stopped    -      59.53   60.00   59.85     62.8    2.000  FAILS: steam is running out
+  stopped    -      59.53   60.00   59.85     62.8    2.000  survives
   stopped    TG1        -       -       -        -        -  BLACKOUT: no generator is left
 
 Timeline: importing
