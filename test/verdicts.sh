@@ -47,3 +47,16 @@ expect_report levels_off 1 --table installed < "$studies/levels_off.json"
 
 # The first trouble gives the reason: the pressure reaches its stage before it reaches min_bar.
 sed 's/300000/30000/' "$low_steam" | expect_report stage_to_come 1 --table proposed
+
+# Every table of these two fails at the study's step, but not at 1 ms.
+expect_step_refused() {
+  expect_exit 2 "$@"
+  grep -F 'step_ms is too long' err
+  diff /dev/null out
+}
+
+expect_step_refused < "$studies/hidden_survivor.json"
+sed 's/56.5/58/; s/30000/&, "step_ms": 50/' "$mill" | expect_step_refused --max-tables 20000
+
+# This one's fail at 1 ms too.
+expect_report no_survivor 1 < "$studies/no_survivor.json"
