@@ -103,6 +103,13 @@ fn run(options: Options) -> u8 {
   // That verdict would be the same in steps of 1 ms.
   claim before report.of_table(described, _, table) { trial.is_confirmed(described, table) }
 
+  // If a search says that no tested table survives, none of them does in steps of 1 ms.
+  claim before report.of_findings(searched, findings) {
+    (any tested in findings.trials { tested.failed == 0 }) or every tested in findings.trials {
+      not trial.survives_all(searched.at_finest_step(), tested.table)
+    }
+  }
+
   // What is printed ends with that description.
   claim if succeeds {
     last report.of_table returned details
