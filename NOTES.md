@@ -20,6 +20,7 @@ None.
     falling.
 12. A scenario fails for trouble after its run only if it would really meet that trouble, or its
     pressure is still falling after an hour.
+13. If I'm told that no tested table survives, none of them survives at 1 ms.
 
 ## Other rules
 - Disruption is the megawatts that a table really sheds, each times its load's weight, added up over

@@ -102,7 +102,9 @@ A stage whose loads have all been shed never fails a scenario by timing or by pi
 
 A long `step_ms` makes the relays late. So the printed table, and in a search each of your own, is
 run again in steps of 1 ms. If it survives at one step and fails at the other, the study is refused,
-and needs a shorter `step_ms`. The numbers in a report all come from your own step.
+and needs a shorter `step_ms`. A search that finds no survivor runs every tested table again at 1 ms,
+which takes longer, and is refused if any of them then survives. The numbers in a report all come from
+your own step.
 
 The trip of a case's only generator is shown as a blackout, and isn't held against any table.
 

@@ -1,10 +1,11 @@
 // The command: reads a study file, and reports on it.
 import cli
 import io
+import parallel
 import system
 import ./report { Report }
 import ./scenario
-import ./search
+import ./search { Findings }
 import ./shedding { Table }
 import ./study { Study }
 import ./trial
@@ -31,10 +32,26 @@ fn confirm(mill: Study, label: Str, table: Table) {
   if survives == (trial.of_table(mill.at_finest_step(), scenarios, table).failed == 0) { return }
 
   (coarse, fine) = if survives { ("survives", "fails") } else { ("fails", "survives") }
-  fail study.Invalid {
-    message: "step_ms is too long for this study: "
-      + "{label} {coarse} at {mill.step_ms} ms, but {fine} at 1 ms",
+  fail step_too_long("{label} {coarse} at {mill.step_ms} ms, but {fine} at 1 ms")
+}
+
+// Saying that no tested table survives gives a verdict on every one of them.
+fn confirm_no_survivor(mill: Study, findings: Findings) {
+  proved require every tested in findings.trials { tested.table.spares(mill.is_vital) }
+  proved require findings.best < findings.trials.size
+  claim fails
+    == any tested in findings.trials { trial.survives_all(mill.at_finest_step(), tested.table) }
+
+  fine = mill.at_finest_step()
+  scenarios = trial.failures_first(fine, findings.trials[findings.best].table)
+  verdicts = parallel.map(findings.trials, tested => trial.passes(fine, scenarios, tested.table))
+  if verdicts.has(true) {
+    fail step_too_long("no tested table survives at {mill.step_ms} ms, but one does at 1 ms")
   }
+}
+
+fn step_too_long(reason: Str) -> study.Invalid {
+  study.Invalid { message: "step_ms is too long for this study: {reason}" }
 }
 
 fn named_table_report(mill: Study, name: Str) -> Report {
@@ -59,7 +76,7 @@ fn search_report(mill: Study, budget: search.Budget) -> Report {
     }
   }
 
-  claim fails == (confirm failed _)
+  claim fails == (confirm failed _ or confirm_no_survivor failed _)
 
   // The engineer's own tables get verdicts too.
   claim if succeeds {
@@ -68,7 +85,9 @@ fn search_report(mill: Study, budget: search.Budget) -> Report {
 
   for named in mill.tables { confirm(mill, "table \"{named.name}\"", named.table) }
   findings = search.explore(mill, budget)
-  confirm(mill, "the best table found", findings.trials[findings.best].table)
+  best = findings.trials[findings.best]
+  confirm(mill, "the best table found", best.table)
+  if best.failed > 0 and mill.step_ms > 1 { confirm_no_survivor(mill, findings) }
   report.of_findings(mill, findings)
 }
 

@@ -72,6 +72,25 @@ pub fn of_table(mill: Study, scenarios: [Scenario], table: Table) -> Trial {
   Trial { table, failed, disruption, strain }
 }
 
+// Unlike a trial, this stops at the first scenario that the table fails.
+pub fn passes(mill: Study, scenarios: [Scenario], table: Table) -> Bool {
+  proved require table.spares(mill.is_vital)
+  claim result == every scenario in scenarios { survives(mill, scenario, table) }
+
+  scenarios.all(scenario => run.simulate(mill, scenario, table).survives())
+}
+
+// The scenarios that a table has to survive. Those that this one fails come first, since they are
+// the likeliest to rule out another.
+pub fn failures_first(mill: Study, table: Table) -> List<Scenario> {
+  proved require table.spares(mill.is_vital)
+  claim every each: Scenario { result.has(each) == each.is_required(mill.cases) }
+
+  required = scenario.required_of(mill.cases)
+  failed = required.filter(each => not run.simulate(mill, each, table).survives())
+  failed + required.filter(each => not failed.has(each))
+}
+
 // Survivors come first, by disruption and then by the fewest listings. Among tables that fail, the
 // disruption says nothing about which is nearer to surviving, so they go by strain.
 pub fn Trial.is_better_than(self, other: Trial) -> Bool {
