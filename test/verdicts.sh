@@ -60,3 +60,10 @@ sed 's/56.5/58/; s/30000/&, "step_ms": 50/' "$mill" | expect_step_refused --max-
 
 # This one's fail at 1 ms too.
 expect_report no_survivor 1 < "$studies/no_survivor.json"
+
+# Its swings die out inside the band, with or without a quick generator that never runs.
+expect_report dying_swings 0 --table installed < "$studies/dying_swings.json"
+spare='{"name": "TG3", "rated_mva": 5, "inertia_s": 2, "max_mw": 4, "droop_percent": 4,'
+spare=$spare' "governor_lag_s": 0.02, "turbine_lag_s": 0.3, "steam_t_per_mwh": 8},'
+sed "s/\"generators\": \[/&$spare/" "$studies/dying_swings.json" |
+  expect_report dying_swings 0 --table installed
