@@ -7,6 +7,10 @@ import ./samples
 import ./scenario { Scenario }
 import ./study { Study }
 
+fn outcome(mill: Study, tripped: Size?) -> Outcome {
+  run.simulate(mill, Scenario { case: 0, tripped }, mill.tables[0].table)
+}
+
 fn plant_at_end(mill: Study, tripped: Size?, ran: Outcome) -> Plant {
   var plant = Plant(mill, mill.cases[0])
   if tripped is some(at) { plant.trip_generator(at) }
@@ -70,7 +74,7 @@ fn plain_verdict(
 
 // Only a mill within 0.01 Hz or 0.0005 bar of a limit may be judged either way.
 fn expect_plain_verdict(mill: Study, tripped: Size?) {
-  ran = run.simulate(mill, Scenario { case: 0, tripped }, mill.tables[0].table)
+  ran = outcome(mill, tripped)
   watch = ran.watch
   if watch.steam_lost_ms is not none or watch.collapse is not none or not watch.has_settled() {
     return
@@ -139,4 +143,52 @@ test "a scenario gets the verdict and the reason that a longer run gives it" (
     (`"min_bar": 50`, "\"min_bar\": {min_bar}"),
   ])
   expect_plain_verdict(mill, tripped)
+}
+
+const spare_generator = """
+  "generators": [
+    \{"name": "spare", "rated_mva": 5, "inertia_s": 2, "max_mw": 4, "droop_percent": 4,
+      "governor_lag_s": 0.02, "turbine_lag_s": 0.3, "steam_t_per_mwh": 8},
+  """
+
+// From well damped, through swings that barely die out, to hunting.
+type LagTenths = Int where 3 <= it <= 12
+
+test "a band that is 0.01 Hz from the swings is judged rightly, whatever generator stands idle" (
+  a: Dispatch,
+  exponent: SpeedExponent,
+  lag: LagTenths,
+  prefers_lower_edge: Bool,
+) {
+  set_time_limit(120s)
+  lags = "{F64(lag) / 10.0}, \"turbine_lag_s\": 0.8"
+  edits: List<(Str, Str)> = [
+    (`{"first": ["mill"], "second": ["shredder", "irrigation"]}`, `{}`),
+    (`"min_hz": 56, "max_hz": 63`, `"min_hz": 40, "max_hz": 80, "settled_for_ms": 0`),
+    ("20000", `5000, "step_ms": 1`),
+    (`"A": 6`, "\"A\": {F64(a) - 0.5}"),
+    (`exponent": 0`, "exponent\": {exponent}"),
+    (`0.2, "turbine_lag_s": 0.3`, lags),
+    (`0.25, "turbine_lag_s": 0.4`, lags),
+  ]
+  mill = samples.varied(edits)
+  var plant = plant_at_end(mill, none, outcome(mill, none)), lowest = 60.0, highest = 60.0
+  for _ in 0..600_000 {
+    plant.step()
+    lowest = min(lowest, plant.hz())
+    highest = max(highest, plant.hz())
+  }
+
+  // A band has to hold the nominal frequency, which these mills needn't rise to.
+  is_lower_edge = prefers_lower_edge or highest < 60.02
+  for room in [0.01, -0.01] {
+    low = if is_lower_edge { "{lowest - room}" } else { "40" }
+    high = if is_lower_edge { "80" } else { "{highest + room}" }
+    band = "{low}, \"settled_max_hz\": {high}"
+    banded = edits + [(`58.5, "settled_max_hz": 61.5`, band[..])]
+    ran = outcome(samples.varied(banded), none)
+    expect ran.survives() == (room > 0.0)
+    with_spare = samples.varied(banded + [(`"generators": [`, spare_generator)])
+    expect outcome(with_spare, none).failures == ran.failures
+  }
 }
