@@ -64,8 +64,9 @@ None.
 - A reading exactly at a relay's setting isn't below it, and one exactly at a limit is within it.
 - A relay resets at once when its quantity recovers. Once it has tripped, its breakers open anyway.
 - A stage with no loads is out of service, and isn't in the timeline.
-- The ten minutes after a run are stepped at the longest `step_ms` that the study would accept, so a
-  swing that comes within about 0.01 Hz of a limit there may be judged either way.
+- The time after a run is followed in steps of its own, whatever `step_ms` is. Only a swing that comes
+  within about 0.01 Hz of a limit there may be judged either way.
+- In an accepted study, a generator that no case runs changes no result. It still limits `step_ms`.
 - A run ends when the generators trip on frequency, but goes on after steam pressure is lost.
 - A case's `boiler_max_t_per_h` takes the place of the boiler's `max_t_per_h`, even if it is higher.
 - A generator that a case lists at 0 MW is running. A load at 0 MW is stopped: it adds no inertia,

@@ -1,7 +1,7 @@
 // The physics of the island: one bus, on which every rotor turns together, and one steam header.
 // Speed is a fraction of nominal. Powers are in MW, and steam flows in t/h.
 import ./equipment { Boiler, Generator, SpeedExponent }
-import ./study { Case, Step, Study }
+import ./study { Case, Study }
 
 // A generator that is running.
 data Unit {
@@ -11,6 +11,8 @@ data Unit {
   gain_mw: F64,
   stored_mj: F64,
   steam_t_per_mwh: F64,
+  governor_lag_s: F64,
+  turbine_lag_s: F64,
   governor_share: F64,
   turbine_share: F64,
   valve_mw: F64,  // The valve's opening, as the power that it passes at the boiler's setpoint.
@@ -28,6 +30,8 @@ fn Unit.new(position: Size, generator: Generator, mw: F64, step_s: F64) -> Unit 
     gain_mw: generator.gain_mw(),
     stored_mj: generator.stored_mj(),
     steam_t_per_mwh: generator.steam_t_per_mwh,
+    governor_lag_s: generator.governor_lag_s,
+    turbine_lag_s: generator.turbine_lag_s,
     governor_share: lag_share(generator.governor_lag_s, step_s),
     turbine_share: lag_share(generator.turbine_lag_s, step_s),
     valve_mw: mw,
@@ -59,7 +63,7 @@ fn Demand.new(feeders: [Feeder]) -> Demand {
 }
 
 pub type Plant {
-  nominal_hz: F64,
+  pub readonly nominal_hz: F64,
   step_s: F64,
   boiler: Boiler,
   boiler_max_t_per_h: F64,
@@ -149,16 +153,6 @@ pub fn Plant.new(mill: Study, case: Case) -> Plant {
 
   plant.made_t_per_h = plant.drawn_t_per_h()
   plant
-}
-
-// Goes on from the same state in steps of another length. `generators` are the study's.
-pub fn Plant.set_step(edit self, generators: [Generator], step_ms: Step) {
-  @step_s = F64(step_ms) / 1000.0
-  @firing_share = lag_share(@boiler.firing_lag_s, @step_s)
-  for edit unit in @units {
-    unit.governor_share = lag_share(generators[unit.position].governor_lag_s, @step_s)
-    unit.turbine_share = lag_share(generators[unit.position].turbine_lag_s, @step_s)
-  }
 }
 
 pub fn Plant.trip_generator(edit self, position: Size) {
@@ -252,13 +246,56 @@ fn Plant.step_rotors(edit self) {
 
 // The firing follows the steam that is drawn, plus a correction for the pressure. That correction's
 // gain gives the loop a damping ratio of 0.7, as a well tuned controller has.
+fn Plant.asked_t_per_h(self, drawn: F64, bar: F64) -> F64 {
+  correction = (@boiler.setpoint_bar - bar) * (@storage() / (2.0 * @boiler.firing_lag_s))
+  (drawn + correction).clamp(0.0, @boiler_max_t_per_h)
+}
+
+// The safety valves vent whatever would raise the pressure above their setting.
+pub fn Plant.vented(self, bar: F64) -> F64 { bar.clamp(0.0, @boiler.relief_bar) }
+
 fn Plant.step_steam(edit self) {
   drawn = @drawn_t_per_h()
-  storage = @storage()
-  correction = (@boiler.setpoint_bar - @bar) * (storage / (2.0 * @boiler.firing_lag_s))
-  asked = (drawn + correction).clamp(0.0, @boiler_max_t_per_h)
-  @made_t_per_h += (asked - @made_t_per_h) * @firing_share
+  @made_t_per_h += (@asked_t_per_h(drawn, @bar) - @made_t_per_h) * @firing_share
+  @bar = @vented(@bar + (@made_t_per_h - drawn) * (@step_s / @storage()))
+}
 
-  // The safety valves vent whatever would raise the pressure above their setting.
-  @bar = (@bar + (@made_t_per_h - drawn) * (@step_s / storage)).clamp(0.0, @boiler.relief_bar)
+// Positions in a state. From `units_at` on, it has each unit's valve and then its shaft power.
+pub const speed_at = 0
+pub const bar_at = 1
+const made_at = 2
+const units_at = 3
+
+// All that changes in a step.
+pub fn Plant.state(self) -> List<F64> {
+  [@speed, @bar, @made_t_per_h] + @units.flat_map(unit => [unit.valve_mw, unit.shaft_mw])
+}
+
+// What each value of a state is measured against.
+pub fn Plant.full_scale(self) -> List<F64> {
+  [1.0, @boiler.setpoint_bar, @boiler_max_t_per_h]
+    + @units.flat_map(unit => [unit.max_mw, unit.max_mw])
+}
+
+// How much each value of this state changes in a second. These are the equations that `step`
+// solves.
+pub fn Plant.find_rates(self, state: [F64], edit rates: [F64]) {
+  speed = state[speed_at]
+  bar = @vented(state[bar_at])
+  pressure = bar / @boiler.setpoint_bar
+  var total_mw = 0.0, turbines_t_per_h = 0.0, stored_mj = @demand.stored_mj
+  for index, unit in @units {
+    at = units_at + 2 * index
+    (valve_mw, shaft_mw) = (state[at], state[at + 1])
+    rates[at] = (unit.asked_mw(speed) - valve_mw) / unit.governor_lag_s
+    rates[at + 1] = (valve_mw * pressure - shaft_mw) / unit.turbine_lag_s
+    total_mw += shaft_mw
+    turbines_t_per_h += valve_mw * unit.steam_t_per_mwh
+    stored_mj += unit.stored_mj
+  }
+
+  drawn = (@process_t_per_h + turbines_t_per_h) * pressure
+  rates[speed_at] = (total_mw - @load_mw(speed)) / (2.0 * stored_mj * speed)
+  rates[bar_at] = (state[made_at] - drawn) / @storage()
+  rates[made_at] = (@asked_t_per_h(drawn, bar) - state[made_at]) / @boiler.firing_lag_s
 }

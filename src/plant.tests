@@ -93,19 +93,6 @@ test "the safety valves hold the pressure after a large load is lost" {
   expect highest_bar == 66.0
 }
 
-test "a plant that changes to longer steps in mid-swing keeps to the same path" {
-  mill = varied([(`"A": 6`, each(`"A": 4`, `"A": 10`)), (`bar": 1000`, `bar": 30`)])
-  var fine = Plant(mill, mill.cases[0])
-  fine.wait(each(0, 300))
-  var coarse = copy fine
-  coarse.set_step(mill.generators, 50)
-  for _ in 0..2000 {
-    fine.wait(50)
-    coarse.step()
-    expect is_near(coarse.hz(), fine.hz(), 0.01) and is_near(coarse.bar, fine.bar, 0.01)
-  }
-}
-
 test "a load's steam is part of the process steam, and goes once if the load was running" {
   (fields, freed) = each(
     ("", 10.0),

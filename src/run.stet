@@ -192,7 +192,7 @@ pub fn simulate(mill: Study, scenario: Scenario, table: Table) -> Outcome {
   shed_mw: Thousandths = sheds.sum(shed => case.load_mw[shed.load])
   disruption: Thousandths =
     sheds.sum(shed => case.load_mw[shed.load] * mill.loads[shed.load].weight)
-  failures = judge(mill, watch, plant, protection)
+  failures = judge(watch, plant, protection)
 
   // For the steps after a collapse, the frequency counts as zero.
   steps_left = last_step - watch.latest.ms / mill.step_ms
@@ -200,7 +200,7 @@ pub fn simulate(mill: Study, scenario: Scenario, table: Table) -> Outcome {
   Outcome { watch, protection, failures, shed_mw, disruption, strain }
 }
 
-fn judge(mill: Study, watch: Watch, plant: Plant, protection: Protection) -> List<Failure> {
+fn judge(watch: Watch, plant: Plant, protection: Protection) -> List<Failure> {
   claim if result.is_empty() { watch.steam_lost_ms is none and watch.collapse is none }
   claim if result.is_empty() { watch.has_settled() }
 
@@ -222,5 +222,5 @@ fn judge(mill: Study, watch: Watch, plant: Plant, protection: Protection) -> Lis
     stage_bar: protection.next_setting(:pressure),
   }
 
-  if aftermath.follow(mill, plant, bounds) is some(failure) { [failure] } else { [] }
+  if aftermath.follow(plant, bounds) is some(failure) { [failure] } else { [] }
 }

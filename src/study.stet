@@ -10,7 +10,7 @@ import ./shedding { Table }
 pub data Invalid { message: Text }
 
 const max_step_ms = 100
-pub type Step = Int where 1 <= it <= max_step_ms
+type Step = Int where 1 <= it <= max_step_ms
 
 data StudyFile is Json {
   nominal_hz: Positive = 60.0,
@@ -292,15 +292,6 @@ fn check_times(file: StudyFile) {
 // A longer step would print numbers that come from the method and not from the mill.
 fn step_limit_ms(response_s: F64) -> Int {
   ((response_s * 1000.0 + equipment.rounding) / 4.0).floor().to_int_clamped(0, max_step_ms)
-}
-
-// The longest `step_ms` with which this study would have been accepted.
-pub fn Study.longest_step_ms(self) -> Step {
-  responses = @generators.map(generator => generator.fastest_response_s())
-    + @cases.map(case => @boiler.fastest_response_s(case.boiler_max_t_per_h))
-  limit =
-    responses.map(response_s => step_limit_ms(response_s)).min() else panic("a study has a case")
-  Step(limit)
 }
 
 // The same study in steps of 1 ms, where none of its times is rounded.

@@ -85,7 +85,6 @@ test "the longest step is the last that is accepted" {
     (`"firing_lag_s": 20`, `"firing_lag_s": 0.1`, 25),
     (`bar": 1000`, `bar": 0.05`, 13),
   )
-  expect varied([(from, to)]).longest_step_ms() == longest_ms
   expect varied([(from, to), ("20000", "20000, \"step_ms\": {longest_ms}")]).step_ms == longest_ms
   too_long = "20000, \"step_ms\": {longest_ms + 1}"
   expect varied([(from, to), ("20000", too_long)]) fails Invalid { .. }
