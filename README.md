@@ -96,7 +96,8 @@ extremes or the timeline.
 - If the pressure is still falling in the sixtieth minute, it fails with `steam is running out`.
 
 **Trouble that comes after the following stops is unseen, and a pressure that takes over an hour to
-level off fails.** A longer `duration_ms` looks further ahead.
+level off fails.** A longer `duration_ms` looks further ahead. A search takes several times as long if
+the governors never stop hunting, since every swing is followed.
 
 A stage whose loads have all been shed never fails a scenario by timing or by picking up.
 
@@ -125,7 +126,7 @@ tables, ahead of a full protection study.
 
 ## What is proved, and what is tested
 A *run* is one scenario under one table, up to `duration_ms`. A *reading* is its frequency and pressure
-at one step. Nothing is proved about what happens after a run ends.
+at one step.
 
 Proved, for every study:
 - **Reading.** A study that is accepted has every case in the file, each with the numbers entered for
@@ -146,6 +147,11 @@ Proved, for every study:
   has been shed, taken off once.
 - **Surviving.** A run that survives has a reading for every step to its end. None is below `min_bar`
   or outside `min_hz` to `max_hz`, and none in the last `settled_for_ms` is outside the settled band.
+- **After the run.** A scenario that survives was followed for at least ten whole minutes, and until its
+  pressure stopped falling. In the path that was worked out for that time, it never went below `min_bar`
+  or left the settled band. A scenario fails for trouble after its run only if that path meets some
+  before the following should stop, or its pressure is still falling in the sixtieth minute. The path's
+  accuracy, and finding the stages that could still pick up, are only tested.
 - **Extremes.** A run's lowest and highest frequency and lowest pressure are those of its readings.
   Until a collapse, each reading is the model's own frequency and pressure at that step.
 - **Scores.** Each tested table is run once on every case alone, and once with the trip of each
@@ -159,8 +165,9 @@ Proved, for every study:
 
 Checked each time the command runs:
 - **The step.** The printed table, and in a search each of your own, is run again at 1 ms. It is proved
-  that you get no report if a table survives at one step and fails at the other. Only the whole table's
-  verdict is compared, so the loads shed, the disruption and the best table may differ at 1 ms.
+  that you get no report if a table survives at one step and fails at the other, and that if you're
+  told that no tested table survives, none does at 1 ms. Only the whole table's verdict is compared, so
+  the loads shed, the disruption and the best table may differ at 1 ms.
 
 The proofs are about commands that finish, so they don't rule out a crash. Indexes and sums that the
 compiler couldn't prove safe are checked as the command runs.
@@ -175,8 +182,11 @@ Only tested:
 - The order in which interlocked loads go within a step, and that an interlock keeps a load out of the
   tables only if it really would stop an essential one.
 - The defaults, and which files are accepted.
-- That a run fails only for a good reason, which reason is given, and the checks for trouble after
-  the end of a run. Those verdicts are tested against runs that go on for up to an hour.
+- That a run fails only for a good reason, and which reason is given.
+- The time after a run. Verdicts and reasons are compared with runs that go on for up to an hour, and
+  swings with ten minutes at 1 ms, to 0.01 Hz. Both include governors that hunt. That time starts from
+  where the run ended, so it inherits any error from a long `step_ms`.
+- That a generator that no case runs changes no result.
 - The report's text: its names, numbers, verdict lines and timelines.
 - How ties between tables are broken, and that a search with enough budget tests every table. One
   that is cut short may miss a better table.

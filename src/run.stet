@@ -204,6 +204,20 @@ fn judge(watch: Watch, plant: Plant, protection: Protection) -> List<Failure> {
   claim if result.is_empty() { watch.steam_lost_ms is none and watch.collapse is none }
   claim if result.is_empty() { watch.has_settled() }
 
+  // Nothing survives without being followed past its end, against its own limits.
+  claim if result.is_empty() {
+    any aftermath.follow(followed, given) returned after {
+      identical(followed, plant) and identical(given.limits, watch.limits) and after.failure is none
+    }
+  }
+
+  // Nor is there any other way to fail for trouble that is still to come.
+  claim every failure in result {
+    if failure is :steam_running_out | :drifting | :about_to_shed {
+      last aftermath.follow returned after and after.failure == failure
+    }
+  }
+
   var failures = List<Failure>()
   if watch.steam_lost_ms is some(ms) { failures.push(:steam_lost(ms)) }
   if watch.collapse is some(reading) {
@@ -222,5 +236,5 @@ fn judge(watch: Watch, plant: Plant, protection: Protection) -> List<Failure> {
     stage_bar: protection.next_setting(:pressure),
   }
 
-  if aftermath.follow(plant, bounds) is some(failure) { [failure] } else { [] }
+  if aftermath.follow(plant, bounds).failure is some(failure) { [failure] } else { [] }
 }
