@@ -399,3 +399,15 @@ test "a load that stopped with another has gone at the end, but one at 0 MW hasn
   expect ran.watch.latest.hz < 59.9
   expect if has_gone { ran.survives() } else { ran.failures == [:still_shedding] }
 }
+
+test "governors that would hunt stay still if only rounding crosses the tie, as in a longer run" {
+  expect outcome([
+    (`0.2, "turbine_lag_s": 0.3`, `1.5, "turbine_lag_s": 1.5`),
+    (`0.25, "turbine_lag_s": 0.4`, `1.5, "turbine_lag_s": 1.5`),
+    (`"A": 6, "B": 4`, `"A": 5.2, "B": 3.1`),
+    (`"mw": 4`, `"mw": 0.1`),
+    (`"mw": 3`, `"mw": 3.1`),
+    ("20000", each("20000", "600000")),
+    ("5.2", each("5.2", "5.200000000000002")),
+  ]).survives()
+}
