@@ -16,3 +16,7 @@ expect_report search 0
 
 expect_refusal unknown 'load "knives": no load is named "crusher"'
 expect_refusal itself 'load "carrier": stops_with must name another load'
+
+# The essential cane knives stop with the shredder, so no table may list it.
+expect_report barred_search 0
+expect_refusal barred_table '"shredder" would stop the essential load "cane knives"' --table t
