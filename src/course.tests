@@ -1,14 +1,16 @@
-import ./samples { at_50_hz, is_near, varied }
+import ./helpers { is_near }
+import ./small_mill { Change, at_50_hz, generating, set, varied }
 
 test "a course that starts in mid-swing keeps to the path of a run at 1 ms" {
   // The smallest drum lifts its safety valves.
-  frequency: List<(Str, Str)> = each([], at_50_hz)
+  frequency: List<Change> = each([], at_50_hz)
   mill = varied(
     frequency + [
-      (`"A": 6`, each(`"A": 4`, `"A": 10`)),
-      (`bar": 1000`, each(`bar": 30`, `bar": 2`)),
-      (`5, "speed_exponent": 0`, `5, "inertia_s": 1.5, "speed_exponent": 3`),
-      ("20000", `20000, "step_ms": 1`),
+      generating("A", each(4, 10)),
+      set("boiler.storage_kg_per_bar", each(30, 2)),
+      set("loads.mill.inertia_s", 1.5),
+      set("loads.mill.speed_exponent", 3),
+      set("step_ms", 1),
     ]
   )
   var fine = Plant(mill, mill.cases[0])
@@ -24,7 +26,7 @@ test "a course that starts in mid-swing keeps to the path of a run at 1 ms" {
 }
 
 test "the spans hold a dip and a peak that fall between their ends" {
-  mill = varied([(`"A": 6`, each(`"A": 4`, `"A": 10`)), ("20000", `20000, "step_ms": 1`)])
+  mill = varied([generating("A", each(4, 10)), set("step_ms", 1)])
   var fine = Plant(mill, mill.cases[0])
   var course = Course(fine), widest_hz = 0.0, widest_fine_hz = 0.0
   for _ in 0..100 {

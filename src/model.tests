@@ -2,9 +2,10 @@
 // its textbook form, works in hertz and kilograms, and takes Runge-Kutta steps of 1 ms. The relays
 // have their own tests, so it sheds a stage's own loads when the real run did. It works out the
 // interlocks for itself.
+import ./helpers { is_near }
 import ./protection { Shed }
 import ./run
-import ./samples { at_50_hz, is_near }
+import ./samples { at_50_hz }
 import ./scenario { Scenario }
 import ./study { Study }
 

@@ -1,4 +1,5 @@
-import ./samples { at_50_hz, interlocked, is_near, pressure_stage, varied }
+import ./helpers { is_near }
+import ./samples { at_50_hz, interlocked, pressure_stage, varied }
 
 const trip_b: Size? = 1
 const small_drum = (`bar": 1000`, `bar": 30`)

@@ -1,37 +1,6 @@
-// A small mill with round numbers, which the tests of every module vary.
+// Varies the small mill by fragments of its text, for the tests that don't yet use its changes.
+import ./small_mill
 import ./study { Study }
-
-pub const small_mill = """
-  \{
-    "duration_ms": 20000,
-    "limits": \{"min_hz": 56, "max_hz": 63, "settled_min_hz": 58.5, "settled_max_hz": 61.5,
-      "min_bar": 50},
-    "boiler": \{"setpoint_bar": 60, "relief_bar": 66, "storage_kg_per_bar": 1000,
-      "firing_lag_s": 20, "max_t_per_h": 200},
-    "generators": [
-      \{"name": "A", "rated_mva": 12.5, "inertia_s": 4, "max_mw": 10, "droop_percent": 4,
-        "governor_lag_s": 0.2, "turbine_lag_s": 0.3, "steam_t_per_mwh": 5},
-      \{"name": "B", "rated_mva": 10, "inertia_s": 3, "max_mw": 8, "droop_percent": 5,
-        "governor_lag_s": 0.25, "turbine_lag_s": 0.4, "steam_t_per_mwh": 6}
-    ],
-    "loads": [
-      \{"name": "pumps", "mw": 4, "essential": true, "speed_exponent": 0},
-      \{"name": "mill", "mw": 3, "essential": false, "weight": 5, "speed_exponent": 0},
-      \{"name": "shredder", "mw": 3, "essential": false, "weight": 2, "speed_exponent": 0},
-      \{"name": "irrigation", "mw": 2, "essential": false, "speed_exponent": 0}
-    ],
-    "stages": [
-      \{"name": "first", "below_hz": 59, "delay_ms": 100, "breaker_ms": 50},
-      \{"name": "second", "below_hz": 58, "delay_ms": 150, "breaker_ms": 50}
-    ],
-    "cases": [
-      \{"name": "crush", "generation_mw": \{"A": 6, "B": 4}, "process_steam_t_per_h": 36}
-    ],
-    "tables": [
-      \{"name": "installed", "shed": \{"first": ["mill"], "second": ["shredder", "irrigation"]}}
-    ]
-  }
-  """
 
 // The edits that move the small mill to 50 Hz. Every setting is five sixths of what it was.
 pub const at_50_hz: List<(Str, Str)> = [
@@ -53,7 +22,7 @@ pub const pressure_stage: (Str, Str) = (
 
 // The small mill's file, with the first text of each pair replaced by the second.
 pub fn varied_text(edits: [(Str, Str)]) -> Text {
-  var text: Text = small_mill
+  var text: Text = small_mill.file
   for (from, to) in edits {
     if not text.contains(from) { panic("the edit changes nothing") }
     text = text.replace(from, to)
@@ -81,7 +50,3 @@ pub const ring: List<(Str, Str)> = [
   ("shredder", "irrigation"),
   ("irrigation", "mill"),
 ]
-
-pub fn is_near(actual: F64, expected: F64, tolerance: F64) -> Bool {
-  (actual - expected).abs() <= tolerance
-}

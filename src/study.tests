@@ -1,4 +1,5 @@
-import ./samples { interlocked, small_mill, varied }
+import ./samples { interlocked, varied }
+import ./small_mill
 
 fn refusal(from: Str, to: Str) -> Text { refusal_of([(from, to)]) }
 
@@ -119,7 +120,7 @@ test "a table gives each load one frequency stage at most, and an essential load
 }
 
 test "a damaged file is read or refused, and never panics" (position: u16, new_byte: u8?) {
-  var bytes = copy small_mill.bytes
+  var bytes = copy small_mill.file.bytes
   at = Int(position) % bytes.size
   if new_byte is some(byte) { bytes[at] = byte } else { bytes.truncate(at) }
   _ = parse(bytes.utf8_lossy()) catch Invalid(e) { expect not e.message.is_empty() }

@@ -1,4 +1,4 @@
-import ./samples { varied }
+import ./small_mill { varied }
 
 // A watch on the small mill after readings that are 10 ms apart. Its settled band is 58.5 to
 // 61.5 Hz, its generators run from 56 to 63 Hz, and it needs 50 bar.
