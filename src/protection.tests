@@ -1,4 +1,4 @@
-import ./samples { interlocked, pressure_stage, varied }
+import ./small_mill { Change, add_first, below_bar, pressure_stage, set, sheds, varied }
 import ./study { Study }
 
 fn installed(mill: Study) -> Protection {
@@ -26,10 +26,7 @@ test "a stage's loads go when its delay and its breaker time have passed" {
 }
 
 test "each stage has its own breaker time, which is rounded up and may be nothing" {
-  mill = varied([
-    (`100, "breaker_ms": 50`, `100, "breaker_ms": 101`),
-    (`150, "breaker_ms": 50`, `150, "breaker_ms": 0`),
-  ])
+  mill = varied([set("stages.first.breaker_ms", 101), set("stages.second.breaker_ms", 0)])
   var protection = installed(mill)
   for step in 0..9 { protection.give(step, 57.0) }
   expect protection.breakers.sheds.map(shed => (shed.step, shed.load)) == [(3, 2), (3, 3), (5, 1)]
@@ -72,7 +69,7 @@ test "sheds what a search of the readings finds" (dips: List<(Dip, Bool)>) {
 }
 
 test "each stage reads its own quantity, and not the other" {
-  mill = varied([pressure_stage, (`"second": ["shredder", `, `"steam": [`)])
+  mill = varied([pressure_stage, sheds("second", []), sheds("steam", ["irrigation"])])
   (hz, bar, shed) = each(
     (50.0, 59.0, Shed { step: 3, stage: 0, load: 1 }),
     (59.0, 50.0, Shed { step: 6, stage: 2, load: 3 }),
@@ -103,11 +100,10 @@ test "a load on two stages goes once, with the breakers that open first" (
   }
 
   // The first stage trips sooner and has slower breakers, so a dip in both is a tie.
-  mill = varied([
-    (if is_pressure_first { `"below_hz": 59` } else { `"below_hz": 58` }, `"below_bar": 58`),
-    (`100, "breaker_ms": 50`, `100, "breaker_ms": 100`),
-    (`["mill"]`, `["mill", "shredder"]`),
-  ])
+  mill = varied(
+    below_bar(if is_pressure_first { "first" } else { "second" }, 58)
+      + [set("stages.first.breaker_ms", 100), sheds("first", ["mill", "shredder"])]
+  )
   var protection = installed(mill)
   for step in 0..first_low.size {
     one = if first_low[step] { 57.0 } else { 60.0 }
@@ -128,39 +124,44 @@ test "a load on two stages goes once, with the breakers that open first" (
 }
 
 test "an interlock works one way, and leaves alone a load that has gone" {
-  var protection = installed(interlocked([("mill", "shredder")]))
+  var protection = installed(varied([set("loads.mill.stops_with", "shredder")]))
   for step in 0..9 { protection.give(step, 57.0) }
   expect protection.breakers.sheds == after([57.0; 9]).breakers.sheds
 }
 
-type Position = Int where 0 <= it < 7
+type LoadPosition = Int where 0 <= it < 7
 type Third = Int where 0 <= it < 3
 type Sixth = Int where 0 <= it < 6
 
 // A load that leads itself has no interlock, and stage 2 is no stage. One load in six is essential,
 // and one in six is at 0 MW.
-data Drawn { leader: Position, stage: Third, essential_draw: Sixth, stopped_draw: Sixth }
+data Drawn { leader: LoadPosition, stage: Third, essential_draw: Sixth, stopped_draw: Sixth }
 
 fn Drawn.is_essential(self) -> Bool { @essential_draw == 3 }
 fn Drawn.is_running(self) -> Bool { @stopped_draw != 3 }
 
 // The small mill with these loads in front of its own, and a table that lists only them.
 fn drawn_mill(loads: [Drawn], second_delay_ms: Int) -> Study {
-  var entries = "", rows: List<List<Text>> = [[], [], []]
-  for at, load in loads {
-    link = if load.leader == at { "null" } else { "\"L{load.leader}\"" }
-    mw = if load.is_running() { 1 } else { 0 }
-    entries += "\{\"name\": \"L{at}\", \"mw\": {mw}, \"stops_with\": {link}, "
-    entries += "\"essential\": {load.is_essential()}},"
-    if not load.is_essential() { rows[load.stage].push("\"L{at}\"") }
+  var changes = List<Change>(), rows: List<List<Text>> = [[], [], []]
+  for at, load in reverse loads {
+    name = "L{at}"
+    leader: Text? = if load.leader == at { none } else { "L{load.leader}" }
+    changes += [
+      add_first("loads", "\{\"name\": \"{name}\"}"),
+      set("loads.{name}.mw", if load.is_running() { 1 } else { 0 }),
+      set("loads.{name}.essential", load.is_essential()),
+      set("loads.{name}.stops_with", leader),
+    ]
+    if not load.is_essential() { rows[load.stage].insert(0, name) }
   }
 
-  varied([
-    (`"loads": [`, `"loads": [` + entries),
-    (`["mill"]`, "[{rows[0].join(",")}]"),
-    (`["shredder", "irrigation"]`, "[{rows[1].join(",")}]"),
-    (`"delay_ms": 150`, "\"delay_ms\": {second_delay_ms}"),
-  ])
+  varied(
+    changes + [
+      sheds("first", rows[0]),
+      sheds("second", rows[1]),
+      set("stages.second.delay_ms", second_delay_ms),
+    ]
+  )
 }
 
 // How many running links lead up from the load to one that the stage lists.

@@ -1,36 +1,36 @@
-import ./samples { at_50_hz, varied }
+import ./small_mill { Change, at_50_hz, below_bar, pressure_stage, set, set_json, sheds }
+import ./small_mill { small_drum, varied }
 
 test "any value at the end of its range is refused, or gives a report of plain numbers" {
-  (name, value) = each(
-    ("rated_mva", "12.5"),
-    ("inertia_s", "4"),
-    ("max_mw", "10"),
-    ("droop_percent", "4"),
-    ("governor_lag_s", "0.2"),
-    ("turbine_lag_s", "0.3"),
-    ("steam_t_per_mwh", "5"),
-    ("relief_bar", "66"),
-    ("storage_kg_per_bar", "1000"),
-    ("firing_lag_s", "20"),
-    ("max_t_per_h", "200"),
-    ("process_steam_t_per_h", "36"),
-    ("mw", "3"),
-    ("weight", "5"),
-    ("min_hz", "56"),
-    ("max_hz", "63"),
-    ("min_bar", "50"),
-    ("below_hz", "59"),
-    ("below_bar", "59"),
-    ("steam_t_per_h", "0"),
-    ("delay_ms", "100"),
-    ("breaker_ms", "50"),
+  paths: List<Str> = each(
+    ["generators.A.rated_mva"],
+    ["generators.A.inertia_s"],
+    ["generators.A.max_mw"],
+    ["generators.A.droop_percent"],
+    ["generators.A.governor_lag_s"],
+    ["generators.A.turbine_lag_s"],
+    ["generators.A.steam_t_per_mwh"],
+    ["boiler.relief_bar"],
+    ["boiler.storage_kg_per_bar"],
+    ["boiler.firing_lag_s"],
+    ["boiler.max_t_per_h"],
+    ["cases.crush.process_steam_t_per_h"],
+    ["loads.mill.mw", "loads.shredder.mw"],
+    ["loads.mill.weight"],
+    ["loads.mill.steam_t_per_h"],
+    ["limits.min_hz"],
+    ["limits.max_hz"],
+    ["limits.min_bar"],
+    ["stages.first.below_hz"],
+    ["stages.steam.below_bar"],
+    ["stages.first.delay_ms"],
+    ["stages.first.breaker_ms", "stages.second.breaker_ms"],
   )
   extreme = each("0", "0.001", "1000000")
-  mill = varied([
-    samples.pressure_stage,
-    (`"weight": 5`, `"weight": 5, "steam_t_per_h": 0`),
-    ("\"{name}\": {value}", "\"{name}\": {extreme}"),
-  ]) catch study.Invalid(_) {
+  mill = varied(
+    [pressure_stage] + paths.map(path => set_json(path, extreme))
+  ) catch study.Invalid(e) {
+    expect not e.message.contains("isn't allowed here")  // That would be a misspelled path.
     return
   }
 
@@ -39,14 +39,14 @@ test "any value at the end of its range is refused, or gives a report of plain n
 }
 
 test "accented names line up, and control characters aren't printed" {
-  mill = varied([(`"crush"`, `"safra úmida\u001b"`)])
+  mill = varied([set_json("cases.crush.name", `"safra úmida\u001b"`)])
   text = of_table(mill, "Table", mill.tables[0].table).text
   expect text.contains("  Case          Trip") and text.contains("  safra úmida�  A ")
   expect not text.bytes.has(27)
 }
 
-fn installed_report(edits: [(Str, Str)]) -> Text {
-  mill = varied(edits)
+fn installed_report(changes: [Change]) -> Text {
+  mill = varied(changes)
   of_table(mill, "Table", mill.tables[0].table).text
 }
 
@@ -61,14 +61,15 @@ test "a timeline gives the tie's power and a shed load's by the case's load_mw" 
     ("1.000", "with no power crossing the tie"),
     ("0.250", "while exporting 0.750 MW"),
   )
-  text = installed_report([(`"B": 4}`, "\"B\": 4}, \"load_mw\": \{\"mill\": {mw}}")])
+  text = installed_report([set_json("cases.crush.load_mw.mill", mw)])
   expect text.count("grid lost {tie}\n") == 3 and text.contains("first sheds mill, {mw} MW\n")
 }
 
 test "a timeline has a late trip at its rounded time, and a relay that resets" {
   text = installed_report([
-    ("20000", `20000, "generator_trip_ms": 5001`),
-    (`"below_hz": 58, "delay_ms": 150`, `"below_hz": 59.6, "delay_ms": 3000`),
+    set("generator_trip_ms", 5001),
+    set("stages.second.below_hz", 59.6),
+    set("stages.second.delay_ms", 3000),
   ])
   expect text.contains(" 5.005 s  B trips\n")
 
@@ -89,7 +90,7 @@ test describe {
 }
 
 test "a table gives a stage's setting as it was tested" {
-  text = installed_report([(`"below_hz": 58,`, `"below_hz": 58.995,`)])
+  text = installed_report([set("stages.second.below_hz", 58.995)])
   expect text.contains(" 59.00 Hz  100 ms") and text.contains(" 58.995 Hz  150 ms")
 }
 
@@ -101,8 +102,11 @@ test "any stage's row reads back as the settings that were entered" (
   breaker_ms: equipment.Milliseconds,
 ) {
   below_hz = F64(microhertz) / 1e6
-  settings = "{below_hz}, \"delay_ms\": {delay_ms}, \"breaker_ms\": {breaker_ms}"
-  mill = varied([(`59, "delay_ms": 100, "breaker_ms": 50`, settings)])
+  mill = varied([
+    set("stages.first.below_hz", below_hz),
+    set("stages.first.delay_ms", delay_ms),
+    set("stages.first.breaker_ms", breaker_ms),
+  ])
   row = stage_rows(mill, mill.tables[0].table)[1]
   expect row[1].trim_suffix(" Hz").to_float() == below_hz
   expect row[2].trim_suffix(" ms").to_int() == delay_ms
@@ -110,27 +114,24 @@ test "any stage's row reads back as the settings that were entered" (
 }
 
 test "a pressure stage's row is in bar, with the decimals that its setting needs" {
-  (entered, shown) = each(("55", "55.00 bar"), ("55.5", "55.50 bar"), ("55.125", "55.125 bar"))
-  mill = varied([(`"below_hz": 59`, "\"below_bar\": {entered}")])
+  (entered, shown) = each((55.0, "55.00 bar"), (55.5, "55.50 bar"), (55.125, "55.125 bar"))
+  mill = varied(below_bar("first", entered))
   expect stage_rows(mill, mill.tables[0].table).map(row => row[1]) == ["Below", shown, "58.00 Hz"]
 }
 
 test "the pressure limit has just its own decimals, with or without a pressure stage" {
   (entered, shown) = each(("59", "59"), ("59.0", "59"), ("59.5", "59.5"), ("59.125", "59.125"))
-  high_stage = (`"below_bar": 59`, `"below_bar": 59.9`)
-  stages: List<(Str, Str)> = each([], [samples.pressure_stage, high_stage])
-  text = installed_report(
-    stages + [(`bar": 1000`, `bar": 30`), (`"min_bar": 50`, "\"min_bar\": {entered}")]
-  )
+  stages: List<Change> = each([], [pressure_stage, set("stages.steam.below_bar", 59.9)])
+  text = installed_report(stages + [small_drum, set_json("limits.min_bar", entered)])
   expect text.contains(" s  steam pressure falls below {shown} bar\n")
 }
 
 test "a load that stops with another is in the timeline, and not in the table's rows" {
-  mill = samples.interlocked(
-    [("irrigation", "mill")],
-    [(`, "irrigation"]`, "]"), ("36}", `36, "load_mw": {"irrigation": 1.8}}`)],
-  )
-  text = of_table(mill, "Table", mill.tables[0].table).text
+  text = installed_report([
+    set("loads.irrigation.stops_with", "mill"),
+    set("cases.crush.load_mw.irrigation", 1.8),
+    sheds("second", ["shredder"]),
+  ])
   (rows, _) = text.cut_text("Timeline")
   expect not rows.contains("irrigation")
   expect text.count(" s  irrigation stops with mill, 1.800 MW\n") == 2

@@ -1,6 +1,7 @@
 import ./run
-import ./samples { interlocked, pressure_stage, varied }
 import ./scenario { Scenario }
+import ./small_mill { Change, below_bar, below_hz, generating, no_shedding, pressure_stage, set }
+import ./small_mill { set_json, sheds, varied }
 
 // The least disruption of any survivor, found by plain loops over the small mill's 27 tables.
 fn least_disruption(mill: Study) -> Int? {
@@ -37,10 +38,12 @@ test "with budget enough, it finds what trying every table finds" (
 ) {
   set_time_limit(120s)
   mill = varied([
-    (`"A": 6, "B": 4`, "\"A\": {a}, \"B\": {b}"),
-    (`"mw": 2`, "\"mw\": {irrigation_mw}"),
-    (`"weight": 5`, "\"weight\": {mill_weight}"),
-    ("20000", `8000, "step_ms": 20`),
+    generating("A", a),
+    generating("B", b),
+    set("loads.irrigation.mw", irrigation_mw),
+    set("loads.mill.weight", mill_weight),
+    set("duration_ms", 8000),
+    set("step_ms", 20),
   ])
   findings = explore(mill, 27)
   best = findings.trials[findings.best]
@@ -58,32 +61,30 @@ test "the budget is kept, and the engineer's table is tested first" {
 }
 
 test "if every load is essential, the only table is the empty one" {
-  no_shedding = (`{"first": ["mill"], "second": ["shredder", "irrigation"]}`, `{}`)
-  findings = explore(varied([no_shedding, ("false", "true")]), 100)
+  findings = explore(varied([no_shedding, set("loads.*.essential", true)]), 100)
   expect findings.is_exhaustive and findings.tested == 1 and findings.trials[0].failed == 2
 }
 
 test "with no stages, the only table is the empty one" {
-  mill = varied([
-    (`{"first": ["mill"], "second": ["shredder", "irrigation"]}`, `{}`),
-    (`{"name": "first", "below_hz": 59, "delay_ms": 100, "breaker_ms": 50},`, ""),
-    (`{"name": "second", "below_hz": 58, "delay_ms": 150, "breaker_ms": 50}`, ""),
-  ])
+  mill = varied([no_shedding, set_json("stages", "[]")])
   findings = explore(mill, 100)
   expect findings.is_exhaustive and findings.tested == 1 and findings.trials[0].failed == 2
 }
 
 test "with budget enough, it tests each choice of a frequency and a pressure stage once" {
   // Each of the three stages is of either kind, and two loads can be shed.
-  mill = varied([
+  var changes: List<Change> = [
     pressure_stage,
-    (`"below_bar": 59`, each(`"below_bar": 57`, `"below_hz": 57`)),
-    (`"below_hz": 58`, each(`"below_bar": 58`, `"below_hz": 58`)),
-    (`"below_hz": 59`, each(`"below_bar": 59`, `"below_hz": 59`)),
-    (`false, "weight": 5`, "true"),
-    (`["mill"]`, "[]"),
-    ("20000", `8000, "step_ms": 20`),
-  ])
+    set("loads.mill.essential", true),
+    sheds("first", []),
+    set("duration_ms", 8000),
+    set("step_ms", 20),
+  ]
+  for (stage, below) in [("first", 59), ("second", 58), ("steam", 57)] {
+    changes += each(below_bar(stage, below), below_hz(stage, below))
+  }
+
+  mill = varied(changes)
 
   // Any three sets of the two loads make a table, unless two of one kind share a load.
   sets: List<List<Size>> = [[], [2], [3], [2, 3]]
@@ -104,7 +105,7 @@ test "with budget enough, it tests each choice of a frequency and a pressure sta
 }
 
 test "the search leaves out a load that an essential one stops with" {
-  findings = explore(interlocked([("pumps", "mill")], [(`["mill"]`, "[]")]), 100)
+  findings = explore(varied([set("loads.pumps.stops_with", "mill"), sheds("first", [])]), 100)
   expect findings.is_exhaustive and findings.tested == 9
   expect findings.trials.all(tested => tested.table.stages_of[1] == Stages {})
 }

@@ -52,6 +52,15 @@ pub fn generating<T: Json>(generator: Str, mw: T) -> Change {
 
 pub fn stopped(generator: Str) -> Change { unset("cases.crush.generation_mw.{generator}") }
 
+// These give a stage its setting, whichever quantity it read before.
+pub fn below_hz<T: Json>(stage: Str, hz: T) -> List<Change> {
+  [set("stages.{stage}.below_hz", hz), set_json("stages.{stage}.below_bar", "null")]
+}
+
+pub fn below_bar<T: Json>(stage: Str, bar: T) -> List<Change> {
+  [set("stages.{stage}.below_bar", bar), set_json("stages.{stage}.below_hz", "null")]
+}
+
 // The loads that the installed table gives to a stage.
 pub fn sheds(stage: Str, loads: List<Text>) -> Change {
   set("tables.installed.shed.{stage}", loads)
