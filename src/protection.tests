@@ -1,4 +1,4 @@
-import ./small_mill { Change, add_first, below_bar, pressure_stage, set, sheds, varied }
+import ./small_mill { Change, add_first, below_bar, below_hz, listing, pressure_stage, set, varied }
 import ./study { Study }
 
 fn installed(mill: Study) -> Protection {
@@ -69,7 +69,7 @@ test "sheds what a search of the readings finds" (dips: List<(Dip, Bool)>) {
 }
 
 test "each stage reads its own quantity, and not the other" {
-  mill = varied([pressure_stage, sheds("second", []), sheds("steam", ["irrigation"])])
+  mill = varied([pressure_stage, listing("second", []), listing("steam", ["irrigation"])])
   (hz, bar, shed) = each(
     (50.0, 59.0, Shed { step: 3, stage: 0, load: 1 }),
     (59.0, 50.0, Shed { step: 6, stage: 2, load: 3 }),
@@ -102,7 +102,7 @@ test "a load on two stages goes once, with the breakers that open first" (
   // The first stage trips sooner and has slower breakers, so a dip in both is a tie.
   mill = varied(
     below_bar(if is_pressure_first { "first" } else { "second" }, 58)
-      + [set("stages.first.breaker_ms", 100), sheds("first", ["mill", "shredder"])]
+      + [set("stages.first.breaker_ms", 100), listing("first", ["mill", "shredder"])]
   )
   var protection = installed(mill)
   for step in 0..first_low.size {
@@ -157,8 +157,8 @@ fn drawn_mill(loads: [Drawn], second_delay_ms: Int) -> Study {
 
   varied(
     changes + [
-      sheds("first", rows[0]),
-      sheds("second", rows[1]),
+      listing("first", rows[0]),
+      listing("second", rows[1]),
       set("stages.second.delay_ms", second_delay_ms),
     ]
   )

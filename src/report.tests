@@ -1,5 +1,5 @@
-import ./small_mill { Change, at_50_hz, below_bar, pressure_stage, set, set_json, sheds }
-import ./small_mill { small_drum, varied }
+import ./small_mill { Change, at_50_hz, below_bar, below_hz, listing, pressure_stage, set }
+import ./small_mill { set_json, small_drum, varied }
 
 test "any value at the end of its range is refused, or gives a report of plain numbers" {
   paths: List<Str> = each(
@@ -130,7 +130,7 @@ test "a load that stops with another is in the timeline, and not in the table's 
   text = installed_report([
     set("loads.irrigation.stops_with", "mill"),
     set("cases.crush.load_mw.irrigation", 1.8),
-    sheds("second", ["shredder"]),
+    listing("second", ["shredder"]),
   ])
   (rows, _) = text.cut_text("Timeline")
   expect not rows.contains("irrigation")

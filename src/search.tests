@@ -1,7 +1,7 @@
 import ./run
 import ./scenario { Scenario }
-import ./small_mill { Change, below_bar, below_hz, generating, no_shedding, pressure_stage, set }
-import ./small_mill { set_json, sheds, varied }
+import ./small_mill { Change, below_bar, below_hz, generating, listing, no_shedding }
+import ./small_mill { pressure_stage, set, set_json, varied }
 
 // The least disruption of any survivor, found by plain loops over the small mill's 27 tables.
 fn least_disruption(mill: Study) -> Int? {
@@ -76,7 +76,7 @@ test "with budget enough, it tests each choice of a frequency and a pressure sta
   var changes: List<Change> = [
     pressure_stage,
     set("loads.mill.essential", true),
-    sheds("first", []),
+    listing("first", []),
     set("duration_ms", 8000),
     set("step_ms", 20),
   ]
@@ -105,7 +105,7 @@ test "with budget enough, it tests each choice of a frequency and a pressure sta
 }
 
 test "the search leaves out a load that an essential one stops with" {
-  findings = explore(varied([set("loads.pumps.stops_with", "mill"), sheds("first", [])]), 100)
+  findings = explore(varied([set("loads.pumps.stops_with", "mill"), listing("first", [])]), 100)
   expect findings.is_exhaustive and findings.tested == 9
   expect findings.trials.all(tested => tested.table.stages_of[1] == Stages {})
 }

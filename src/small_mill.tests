@@ -62,7 +62,7 @@ pub fn below_bar<T: Json>(stage: Str, bar: T) -> List<Change> {
 }
 
 // The loads that the installed table gives to a stage.
-pub fn sheds(stage: Str, loads: List<Text>) -> Change {
+pub fn listing(stage: Str, loads: List<Text>) -> Change {
   set("tables.installed.shed.{stage}", loads)
 }
 

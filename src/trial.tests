@@ -1,4 +1,4 @@
-import ./small_mill { pressure_stage, sheds, varied }
+import ./small_mill { listing, pressure_stage, varied }
 
 fn trial(failed: Size, disruption: Thousandths, strain: F64 = 0.0) -> Trial {
   Trial { table: varied([]).tables[0].table, failed, disruption, strain }
@@ -14,7 +14,7 @@ test "a trial adds up its scenarios" {
 }
 
 test "a table that only delays a collapse is still nearer to surviving" {
-  mill = varied([sheds("first", ["irrigation"]), sheds("second", [])])
+  mill = varied([listing("first", ["irrigation"]), listing("second", [])])
   trip_of_a = [Scenario { case: 0, tripped: 0 }]
   some_shed = of_table(mill, trip_of_a, mill.tables[0].table)
   expect some_shed.failed == 1
@@ -33,6 +33,6 @@ test "a tie goes to the table with fewer loads, and then to the earlier" {
 }
 
 test "in a tie, a load on two stages counts as two" {
-  on_both = varied([pressure_stage, sheds("steam", ["mill"])])
+  on_both = varied([pressure_stage, listing("steam", ["mill"])])
   expect best_of([Trial { ..trial(0, 5), table: on_both.tables[0].table }, trial(0, 5)]) == 1
 }
