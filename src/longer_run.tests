@@ -1,15 +1,12 @@
 // Checks verdicts against the owner's rule for the time after a run, carried out in the plainest
 // way: by going on with the run's own steps.
 import ./equipment { SpeedExponent, Stage }
+import ./helpers { GeneratorPosition, outcome }
 import ./plant { Plant }
 import ./run { Failure, Outcome }
-import ./samples
-import ./scenario { Scenario }
+import ./small_mill { Change, add_first, generating, lags, listing, no_shedding, pressure_stage }
+import ./small_mill { set, varied }
 import ./study { Study }
-
-fn outcome(mill: Study, tripped: Size?) -> Outcome {
-  run.simulate(mill, Scenario { case: 0, tripped }, mill.tables[0].table)
-}
 
 fn plant_at_end(mill: Study, tripped: Size?, ran: Outcome) -> Plant {
   var plant = Plant(mill, mill.cases[0])
@@ -73,8 +70,9 @@ fn plain_verdict(
 }
 
 // Only a mill within 0.01 Hz or 0.0005 bar of a limit may be judged either way.
-fn expect_plain_verdict(mill: Study, tripped: Size?) {
-  ran = outcome(mill, tripped)
+fn expect_plain_verdict(changes: [Change], tripped: Size?) {
+  mill = varied(changes)
+  ran = outcome(changes, tripped)
   watch = ran.watch
   if watch.steam_lost_ms is not none or watch.collapse is not none or not watch.has_settled() {
     return
@@ -114,12 +112,11 @@ table Governors | droop_percent: F64 {
 type Dispatch = Int where 3 <= it <= 8
 type Headroom = Int where 0 <= it <= 20
 type MinBar = Int where 50 <= it <= 58
-type Position = Int where 0 <= it <= 1
 
 test "a scenario gets the verdict and the reason that a longer run gives it" (
   a: Dispatch,
   b: Dispatch,
-  tripped: Position?,
+  tripped: GeneratorPosition?,
   exponent: SpeedExponent,
   governors: Governors,
   drum: Drum,
@@ -129,26 +126,24 @@ test "a scenario gets the verdict and the reason that a longer run gives it" (
   uses_pressure_stage: Bool,
 ) {
   set_time_limit(120s)
-  on_pressure = if uses_pressure_stage { `"irrigation"` } else { "" }
-  mill = samples.varied([
-    samples.pressure_stage,
-    (`["mill"]`, "[\"mill\"], \"steam\": [{on_pressure}]"),
-    (`"A": 6, "B": 4`, "\"A\": {a}, \"B\": {b}"),
-    (`exponent": 0`, "exponent\": {exponent}"),
-    (`percent": 4`, "percent\": {governors.droop_percent}"),
-    (`percent": 5`, "percent\": {governors.droop_percent}"),
-    ("20000", "{length.ms}"),
-    (`bar": 1000`, "bar\": {drum.kg_per_bar}"),
-    (`"max_t_per_h": 200`, "\"max_t_per_h\": {36 + 5 * a + 6 * b + headroom}"),
-    (`"min_bar": 50`, "\"min_bar\": {min_bar}"),
-  ])
-  expect_plain_verdict(mill, tripped)
+  changes = [
+    pressure_stage,
+    listing("steam", if uses_pressure_stage { ["irrigation"] } else { [] }),
+    generating("A", a),
+    generating("B", b),
+    set("loads.*.speed_exponent", exponent),
+    set("generators.*.droop_percent", governors.droop_percent),
+    set("duration_ms", length.ms),
+    set("boiler.storage_kg_per_bar", drum.kg_per_bar),
+    set("boiler.max_t_per_h", 36 + 5 * a + 6 * b + headroom),
+    set("limits.min_bar", min_bar),
+  ]
+  expect_plain_verdict(changes, tripped)
 }
 
 const spare_generator = """
-  "generators": [
-    \{"name": "spare", "rated_mva": 5, "inertia_s": 2, "max_mw": 4, "droop_percent": 4,
-      "governor_lag_s": 0.02, "turbine_lag_s": 0.3, "steam_t_per_mwh": 8},
+  \{"name": "spare", "rated_mva": 5, "inertia_s": 2, "max_mw": 4, "droop_percent": 4,
+    "governor_lag_s": 0.02, "turbine_lag_s": 0.3, "steam_t_per_mwh": 8}
   """
 
 // From well damped, through swings that barely die out, to hunting.
@@ -161,18 +156,17 @@ test "a band that is 0.01 Hz from the swings is judged rightly, whatever generat
   prefers_lower_edge: Bool,
 ) {
   set_time_limit(120s)
-  lags = "{F64(lag) / 10.0}, \"turbine_lag_s\": 0.8"
-  edits: List<(Str, Str)> = [
-    (`{"first": ["mill"], "second": ["shredder", "irrigation"]}`, `{}`),
-    (`"min_hz": 56, "max_hz": 63`, `"min_hz": 40, "max_hz": 80, "settled_for_ms": 0`),
-    ("20000", `5000, "step_ms": 1`),
-    (`"A": 6`, "\"A\": {F64(a) - 0.5}"),
-    (`exponent": 0`, "exponent\": {exponent}"),
-    (`0.2, "turbine_lag_s": 0.3`, lags),
-    (`0.25, "turbine_lag_s": 0.4`, lags),
+  changes = lags("*", F64(lag) / 10.0, 0.8) + [
+    no_shedding,
+    generating("A", F64(a) - 0.5),
+    set("loads.*.speed_exponent", exponent),
+    set("limits.min_hz", 40),
+    set("limits.max_hz", 80),
+    set("limits.settled_for_ms", 0),
+    set("duration_ms", 5000),
+    set("step_ms", 1),
   ]
-  mill = samples.varied(edits)
-  var plant = plant_at_end(mill, none, outcome(mill, none)), lowest = 60.0, highest = 60.0
+  var plant = plant_at_end(varied(changes), none, outcome(changes)), lowest = 60.0, highest = 60.0
   for _ in 0..600_000 {
     plant.step()
     lowest = min(lowest, plant.hz())
@@ -182,13 +176,12 @@ test "a band that is 0.01 Hz from the swings is judged rightly, whatever generat
   // A band has to hold the nominal frequency, which these mills needn't rise to.
   is_lower_edge = prefers_lower_edge or highest < 60.02
   for room in [0.01, -0.01] {
-    low = if is_lower_edge { "{lowest - room}" } else { "40" }
-    high = if is_lower_edge { "80" } else { "{highest + room}" }
-    band = "{low}, \"settled_max_hz\": {high}"
-    banded = edits + [(`58.5, "settled_max_hz": 61.5`, band[..])]
-    ran = outcome(samples.varied(banded), none)
+    banded = changes + [
+      set("limits.settled_min_hz", if is_lower_edge { lowest - room } else { 40.0 }),
+      set("limits.settled_max_hz", if is_lower_edge { 80.0 } else { highest + room }),
+    ]
+    ran = outcome(banded)
     expect ran.survives() == (room > 0.0)
-    with_spare = samples.varied(banded + [(`"generators": [`, spare_generator)])
-    expect outcome(with_spare, none).failures == ran.failures
+    expect outcome(banded + [add_first("generators", spare_generator)]).failures == ran.failures
   }
 }

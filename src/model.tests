@@ -2,11 +2,9 @@
 // its textbook form, works in hertz and kilograms, and takes Runge-Kutta steps of 1 ms. The relays
 // have their own tests, so it sheds a stage's own loads when the real run did. It works out the
 // interlocks for itself.
-import ./helpers { is_near }
+import ./helpers { GeneratorPosition, is_near, outcome }
 import ./protection { Shed }
-import ./run
-import ./samples { at_50_hz }
-import ./scenario { Scenario }
+import ./small_mill { Change, at_50_hz, generating, listing, pressure_stage, ring, set, varied }
 import ./study { Study }
 
 // A state is the frequency, the pressure, the firing in kg/s, and then each generator's valve and
@@ -101,19 +99,19 @@ type Dispatch = Int where 0 <= it <= 8
 type Exponent = Int where 0 <= it <= 3
 type MillLoad = Int where 0 <= it <= 5
 type LoadSteam = Int where 0 <= it <= 18
-type Position = Int where 0 <= it <= 1
 
-const shredder_on_pressure: List<(Str, Str)> = [
-  samples.pressure_stage,
-  (`"below_bar": 59`, `"below_bar": 59.99`),
-  (`"second": ["shredder", `, `"steam": ["shredder"], "second": [`),
+const shredder_on_pressure: List<Change> = [
+  pressure_stage,
+  set("stages.steam.below_bar", 59.99),
+  listing("steam", ["shredder"]),
+  listing("second", ["irrigation"]),
 ]
 
 test "the extremes agree with the plain model's to 0.01 Hz and 0.01 bar" (
   a: Dispatch,
   b: Dispatch,
   exponent: Exponent,
-  tripped: Position?,
+  tripped: GeneratorPosition?,
   mill_mw: MillLoad?,
   is_50_hz: Bool,
   steam: LoadSteam,
@@ -121,20 +119,24 @@ test "the extremes agree with the plain model's to 0.01 Hz and 0.01 bar" (
   has_ring: Bool,
 ) {
   set_time_limit(120s)
-  load_mw = if mill_mw is some(mw) { ", \"load_mw\": \{\"mill\": {mw}}" } else { "" }
-  frequency: List<(Str, Str)> = if is_50_hz { at_50_hz } else { [] }
-  stages: List<(Str, Str)> = if has_pressure_stage { shredder_on_pressure } else { [] }
-  mill = samples.interlocked(
-    if has_ring { samples.ring } else { [] },
-    frequency + stages + [
-      (`"mw": 3`, "\"mw\": 3, \"steam_t_per_h\": {steam}"),
-      (`"A": 6, "B": 4}`, "\"A\": {a}, \"B\": {b}}{load_mw}"),
-      (`5, "speed_exponent": 0`, "5, \"inertia_s\": 1.5, \"speed_exponent\": {exponent}"),
-      (`bar": 1000`, `bar": 100`),
-      ("20000", `4000, "generator_trip_ms": 250`),
-    ],
-  )
-  ran = run.simulate(mill, Scenario { case: 0, tripped }, mill.tables[0].table)
+  var changes: List<Change> = [
+    generating("A", a),
+    generating("B", b),
+    set("loads.mill.steam_t_per_h", steam),
+    set("loads.shredder.steam_t_per_h", steam),
+    set("loads.mill.inertia_s", 1.5),
+    set("loads.mill.speed_exponent", exponent),
+    set("boiler.storage_kg_per_bar", 100),
+    set("duration_ms", 4000),
+    set("generator_trip_ms", 250),
+  ]
+  if mill_mw is some(mw) { changes.push(set("cases.crush.load_mw.mill", mw)) }
+  if is_50_hz { changes += at_50_hz }
+  if has_pressure_stage { changes += shredder_on_pressure }
+  if has_ring { changes += ring }
+
+  mill = varied(changes)
+  ran = outcome(changes, tripped)
   watch = ran.watch
   states = trace_of(mill, F64(a), F64(b), tripped, ran.protection.breakers.sheds, watch.latest.ms)
   var slowest = states[0][0], fastest = states[0][0], lowest_bar = 60.0

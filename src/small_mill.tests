@@ -52,6 +52,14 @@ pub fn generating<T: Json>(generator: Str, mw: T) -> Change {
 
 pub fn stopped(generator: Str) -> Change { unset("cases.crush.generation_mw.{generator}") }
 
+// Gives a generator's governor and turbine these lags, in seconds.
+pub fn lags(generator: Str, governor_s: F64, turbine_s: F64) -> List<Change> {
+  [
+    set("generators.{generator}.governor_lag_s", governor_s),
+    set("generators.{generator}.turbine_lag_s", turbine_s),
+  ]
+}
+
 // These give a stage its setting, whichever quantity it read before.
 pub fn below_hz<T: Json>(stage: Str, hz: T) -> List<Change> {
   [set("stages.{stage}.below_hz", hz), set_json("stages.{stage}.below_bar", "null")]
@@ -84,6 +92,15 @@ pub const at_50_hz: List<Change> = [
 // the two apart.
 pub const pressure_stage =
   add_last("stages", `{"name": "steam", "below_bar": 59, "delay_ms": 200, "breaker_ms": 100}`)
+
+// With nothing shed, this mill's pressure falls through 59 bar between 8 s and 20 s, and later
+// recovers.
+pub const irrigation_on_pressure: List<Change> = [
+  small_drum,
+  pressure_stage,
+  listing("second", ["shredder"]),
+  listing("steam", ["irrigation"]),
+]
 
 pub const ring: List<Change> = [
   set("loads.mill.stops_with", "shredder"),
