@@ -3,6 +3,7 @@ import ./equipment { Quantity, Stage }
 import ./interlock { Interlocks }
 import ./relay { Action, Relay }
 import ./shedding { Table }
+import ./timing
 import ./watch { Reading }
 
 pub data RelayEvent { step: Int, stage: Size, action: Action }
@@ -245,7 +246,7 @@ pub fn Protection.new(
       stage: at,
       quantity: stage.quantity,
       relay: Relay(stage.below, stage.delay_ms, step_ms),
-      breaker_steps: relay.steps_for(stage.breaker_ms, step_ms),
+      breaker_steps: timing.steps_for(stage.breaker_ms, step_ms),
     })
   }
 

@@ -1,4 +1,5 @@
 // A relay with a definite time delay. It reads a frequency or a pressure once in each step.
+import ./timing
 
 // Whether the value was below the setting in every reading of the last `delay_steps` steps,
 // counting those at both ends.
@@ -25,21 +26,13 @@ pub type Relay {
   }
   claim @has_tripped == (@low_readings > @delay_steps)
 
-// A time that isn't a whole number of steps is rounded up, so that nothing happens early.
-pub fn steps_for(ms: Size, step_ms: Size) -> Size {
-  require step_ms > 0
-  claim result * step_ms >= ms and (result - 1) * step_ms < ms
-
-  ms.ceil_div(step_ms)
-}
-
 pub fn Relay.new(below: F64, delay_ms: Size, step_ms: Size) -> Relay {
   require step_ms > 0
   claim result.delay_steps * step_ms >= delay_ms and identical(result.below, below)
   claim result.delay_steps == delay_ms.ceil_div(step_ms)
   claim result.readings.is_empty() and not result.has_tripped
 
-  Relay { below, delay_steps: steps_for(delay_ms, step_ms) }
+  Relay { below, delay_steps: timing.steps_for(delay_ms, step_ms) }
 }
 
 pub fn Relay.is_timing(self) -> Bool { @low_readings > 0 and not @has_tripped }

@@ -2,7 +2,6 @@
 import printf
 import unicode { Align }
 import ./equipment { Thousandths }
-import ./relay
 import ./run { Failure, Outcome }
 import ./scenario { Scenario }
 import ./search { Findings }
@@ -187,7 +186,7 @@ fn timeline(mill: Study, scenario: Scenario, outcome: Outcome) -> Text {
   if scenario.tripped is some(at) {
     name = mill.generators[at].name
     heading += ", {name} trips"
-    ms = relay.steps_for(mill.generator_trip_ms, mill.step_ms) * mill.step_ms
+    ms = mill.schedule().trip_ms()
     if ms < watch.latest.ms { events.push(Event { ms, text: "{name} trips" }) }
   }
 

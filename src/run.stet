@@ -4,10 +4,10 @@ import ./equipment { Thousandths }
 import ./interlock { stops_with }
 import ./plant { Plant }
 import ./protection { Protection, Shed, goes_with, may_shed, sheds_when_due }
-import ./relay
 import ./scenario { Scenario }
 import ./shedding { Table }
 import ./study { Case, Study }
+import ./timing { Schedule }
 import ./watch { Reading, Watch }
 
 pub type Failure =
@@ -131,8 +131,7 @@ pub fn simulate(mill: Study, scenario: Scenario, table: Table) -> Outcome {
   )
 
   case = mill.cases[scenario.case]
-  last_step = relay.steps_for(mill.duration_ms, mill.step_ms)
-  trip_step = relay.steps_for(mill.generator_trip_ms, mill.step_ms)
+  Schedule { trip_step, last_step, .. } = mill.schedule()
   var plant = Plant(mill, case)
   var protection = Protection(mill.stages, table, case.interlocks, mill.step_ms)
   var watch = Watch(mill.limits, Reading { ms: 0, hz: plant.hz(), bar: plant.bar })

@@ -4,13 +4,12 @@ import scan
 import ./equipment { Amount, Boiler, Generator, Limits, Load, Megawatts, Milliseconds, Name }
 import ./equipment { Positive, Quantity, Stage }
 import ./interlock { Interlocks }
-import ./relay
 import ./shedding { Table }
+import ./timing { Schedule }
 
 pub data Invalid { message: Text }
 
-const max_step_ms = 100
-type Step = Int where 1 <= it <= max_step_ms
+type Step = Int where 1 <= it <= 100
 
 data StudyFile is Json {
   nominal_hz: Positive = 60.0,
@@ -161,6 +160,15 @@ pub type Study {
   claim @generator_trip_ms.ceil_div(@step_ms) * @step_ms + @limits.settled_for_ms
     < @duration_ms.ceil_div(@step_ms) * @step_ms
 
+pub fn Study.schedule(self) -> Schedule { Schedule(@step_ms, @generator_trip_ms, @duration_ms) }
+
+// The same study in steps of 1 ms, where none of its times is rounded.
+pub fn Study.at_finest_step(self) -> Study {
+  claim result.step_ms == 1 and identical(Study { ..result, step_ms: @step_ms }, self)
+
+  Study { ..self, step_ms: 1 }
+}
+
 pub fn parse(text: Str) -> Study {
   // The essential marks, the relays' settings and the limits are those in the file.
   claim if succeeds {
@@ -276,10 +284,10 @@ fn check_times(file: StudyFile) {
   )
 
   // Otherwise a trip could be rounded up to the last step, and be survived without being simulated.
-  trip_ms = relay.steps_for(file.generator_trip_ms, file.step_ms) * file.step_ms
-  end_ms = relay.steps_for(file.duration_ms, file.step_ms) * file.step_ms
+  schedule = Schedule(file.step_ms, file.generator_trip_ms, file.duration_ms)
+  trip_ms = schedule.trip_ms()
   check(
-    trip_ms + file.limits.settled_for_ms < end_ms,
+    trip_ms + file.limits.settled_for_ms < schedule.end_ms(),
     "generator_trip_ms is rounded up to {trip_ms}, so duration_ms must be more than that plus "
       + "settled_for_ms",
   )
@@ -290,21 +298,10 @@ fn check_times(file: StudyFile) {
 }
 
 // A longer step would print numbers that come from the method and not from the mill.
-fn step_limit_ms(response_s: F64) -> Int {
-  ((response_s * 1000.0 + equipment.rounding) / 4.0).floor().to_int_clamped(0, max_step_ms)
-}
-
-// The same study in steps of 1 ms, where none of its times is rounded.
-pub fn Study.at_finest_step(self) -> Study {
-  claim result.step_ms == 1 and identical(Study { ..result, step_ms: @step_ms }, self)
-
-  Study { ..self, step_ms: 1 }
-}
-
 fn check_step(file: StudyFile, part: Str, response_s: F64) {
   response_ms = response_s * 1000.0
   check(
-    file.step_ms <= step_limit_ms(response_s),
+    F64(file.step_ms) <= (response_ms + equipment.rounding) / 4.0,
     "{part} responds in {response_ms.to_fixed(1)} ms, and step_ms must be at most a quarter of that",
   )
 }
