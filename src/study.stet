@@ -1,4 +1,6 @@
-// Reads a study file, and checks that its parts agree with each other.
+// A study, and how one is built from a file that has passed its checks.
+part study_checks, study_file, study_spec
+
 import json { Json }
 import scan
 import ./equipment { Amount, Boiler, Generator, Limits, Load, Megawatts, Milliseconds, Name }
@@ -9,85 +11,8 @@ import ./timing { Schedule }
 
 pub data Invalid { message: Text }
 
-type Step = Int where 1 <= it <= 100
-
-data StudyFile is Json {
-  nominal_hz: Positive = 60.0,
-  duration_ms: Milliseconds = 30_000,
-  step_ms: Step = 5,
-  generator_trip_ms: Milliseconds = 0,
-  limits: Limits,
-  boiler: Boiler,
-  generators: List<Generator>,
-  loads: List<Load>,
-  stages: List<StageEntry>,
-  cases: List<CaseEntry>,
-  tables: List<TableEntry> = [],
-}
-
-data StageEntry is Json {
-  name: Name,
-  below_hz: Positive? = none,
-  below_bar: F64? = none,
-  delay_ms: Milliseconds,
-  breaker_ms: Milliseconds,
-}
-
-// Whether it gives the stage's times, and a setting for just the quantity that the stage reads.
-spec fn StageEntry.describes(self, stage: Stage) -> Bool {
-  @name == stage.name
-    and @delay_ms == stage.delay_ms
-    and @breaker_ms == stage.breaker_ms
-    and match stage.quantity {
-      :frequency => @below_bar is none and @below_hz is some(hz) and identical(stage.below, hz)
-      :pressure => @below_hz is none and @below_bar is some(bar) and identical(stage.below, bar)
-    }
-}
-
-data CaseEntry is Json {
-  name: Name,
-  generation_mw: Map<Text, Amount>,
-  load_mw: Map<Text, Megawatts> = Map(),
-  load_steam_t_per_h: Map<Text, F64> = Map(),
-  process_steam_t_per_h: Amount,
-  boiler_max_t_per_h: Positive? = none,
-}
-
-// `shed` gives the names of the loads for each stage's name.
-data TableEntry is Json { name: Name, shed: Map<Text, List<Text>> }
-
 // A table that the engineer entered, such as the one that is installed now.
 pub data NamedTable { name: Text, table: Table }
-
-// Whether it has every load that the entry lists, on the stage that lists it, and no other load.
-spec fn NamedTable.is_as_entered(self, file: StudyFile, entry: TableEntry) -> Bool {
-  @name == entry.name
-    and has_only_listed(@table, file, entry)
-    and every stage_name, load_names in entry.shed {
-      every name in load_names { sheds(@table, file, stage_name, name) }
-    }
-}
-
-spec fn has_only_listed(table: Table, file: StudyFile, entry: TableEntry) -> Bool {
-  table.stages_of.size == file.loads.size and every at, load in file.loads {
-    every quantity: Quantity {
-      if table.stages_of[at].on(quantity) is some(stage) {
-        stage < file.stages.size
-          and (file.stages[stage].below_bar is not none) == (quantity is :pressure)
-          and entry.shed.get(file.stages[stage].name) is some(names)
-          and names.has(load.name)
-      }
-    }
-  }
-}
-
-spec fn sheds(table: Table, file: StudyFile, stage_name: Str, load_name: Str) -> Bool {
-  table.stages_of.size == file.loads.size and any at, load in file.loads {
-    load.name == load_name and any position, stage in file.stages {
-      stage.name == stage_name and table.stages_of[at].has(position)
-    }
-  }
-}
 
 // How the mill is running when it loses the grid. The lists line up with the study's.
 pub data Case {
@@ -98,30 +23,6 @@ pub data Case {
   interlocks: Interlocks,
   process_steam_t_per_h: F64,
   boiler_max_t_per_h: F64,
-}
-
-pub spec fn Case.lines_up_with(self, generators: [Generator], loads: [Load]) -> Bool {
-  @generation_mw.size == generators.size
-    and @load_mw.size == loads.size
-    and @load_steam_t_per_h.size == loads.size
-}
-
-spec fn Case.is_as_entered(self, file: StudyFile, entry: CaseEntry) -> Bool {
-  @lines_up_with(file.generators, file.loads)
-    and @interlocks.is_for(file.loads, @load_mw)
-    and @name == entry.name
-    and identical(@process_steam_t_per_h, entry.process_steam_t_per_h)
-    and identical(@boiler_max_t_per_h, entry.boiler_max_t_per_h else file.boiler.max_t_per_h)
-    and (every at, generator in file.generators {
-      identical(@generation_mw[at], entry.generation_mw.get(generator.name))
-    })
-    and every at, load in file.loads {
-      @load_mw[at] == (entry.load_mw.get(load.name) else load.mw)
-        and identical(
-          @load_steam_t_per_h[at],
-          entry.load_steam_t_per_h.get(load.name) else load.steam_t_per_h,
-        )
-    }
 }
 
 pub type Study {
@@ -203,18 +104,9 @@ pub fn parse(text: Str) -> Study {
   }
 
   file = json.decode_strict<StudyFile>(text) catch e { fail invalid_json(text, e) }
-  check_names("generators", file.generators.map(generator => generator.name))
-  check_names("loads", file.loads.map(load => load.name))
-  check_names("stages", file.stages.map(stage => stage.name))
-  check_names("cases", file.cases.map(entry => entry.name))
-  check_names("tables", file.tables.map(entry => entry.name))
-  check_limits(file)
-  for load in file.loads { check_load(file, load) }
-  stages = file.stages.map(entry => resolve_stage(file, entry))
-  check_times(file)
-  check(not file.cases.is_empty(), "cases: there has to be at least one")
-  cases = file.cases.map(entry => resolve_case(file, entry))
-  check_total_disruption(file.loads, cases)
+  check_file(file)
+  stages = file.stages.map(entry => build_stage(entry))
+  cases = file.cases.map(entry => build_case(file, entry))
   is_vital = List.filled_by(file.loads.size, load => essential_behind(cases, load) is not none)
 
   Study {
@@ -229,115 +121,14 @@ pub fn parse(text: Str) -> Study {
     is_vital,
     stages,
     cases,
-    tables: file.tables.map(entry => resolve_table(file, stages, cases, is_vital, entry)),
+    tables: file.tables.map(entry => read_table(file, stages, cases, is_vital, entry)),
   }
 }
 
-fn invalid_json(text: Str, e: json.Error) -> Invalid {
-  message = if e.path.is_empty() { "{e.reason}" } else { "{e.path}: {e.reason}" }
-  offset = e.offset else return Invalid { message }
+fn build_stage(entry: StageEntry) -> Stage {
+  claim entry.describes(result)
 
-  // Some of the library's reasons give the line already.
-  line = "line {scan.position(text, offset).line}"
-  Invalid { message: if message.contains(line) { message } else { "{line}: {message}" } }
-}
-
-fn check(holds: Bool, message: Str) {
-  if not holds { fail Invalid { message } }
-}
-
-fn check_names(section: Str, names: [Name]) {
-  claim if succeeds {
-    every later in 0..names.size {
-      every earlier in 0..later { names[earlier] != names[later] }
-    }
-  }
-
-  for at, name in names {
-    check(not names[..at].has(name), "{section}: two are named \"{name}\"")
-  }
-}
-
-fn check_limits(file: StudyFile) {
-  limits = file.limits
-  check(
-    limits.min_hz <= limits.settled_min_hz < file.nominal_hz
-      and file.nominal_hz < limits.settled_max_hz <= limits.max_hz,
-    "limits: needs min_hz <= settled_min_hz < nominal_hz < settled_max_hz <= max_hz",
-  )
-  check(limits.min_bar < file.boiler.setpoint_bar, "limits: min_bar must be below setpoint_bar")
-}
-
-fn check_load(file: StudyFile, load: Load) {
-  place = "load \"{load.name}\""
-  check(load.steam_t_per_h >= 0.0, "{place}: steam_t_per_h must be 0 or more")
-  if load.stops_with is some(name) {
-    check(name != load.name, "{place}: stops_with must name another load")
-    check(file.loads.any(other => other.name == name), "{place}: no load is named \"{name}\"")
-  }
-}
-
-fn check_times(file: StudyFile) {
-  check(
-    file.generator_trip_ms + file.limits.settled_for_ms < file.duration_ms,
-    "duration_ms must be more than generator_trip_ms plus settled_for_ms",
-  )
-
-  // Otherwise a trip could be rounded up to the last step, and be survived without being simulated.
-  schedule = Schedule(file.step_ms, file.generator_trip_ms, file.duration_ms)
-  trip_ms = schedule.trip_ms()
-  check(
-    trip_ms + file.limits.settled_for_ms < schedule.end_ms(),
-    "generator_trip_ms is rounded up to {trip_ms}, so duration_ms must be more than that plus "
-      + "settled_for_ms",
-  )
-
-  for generator in file.generators {
-    check_step(file, "generator \"{generator.name}\"", generator.fastest_response_s())
-  }
-}
-
-// A longer step would print numbers that come from the method and not from the mill.
-fn check_step(file: StudyFile, part: Str, response_s: F64) {
-  response_ms = response_s * 1000.0
-  check(
-    F64(file.step_ms) <= (response_ms + equipment.rounding) / 4.0,
-    "{part} responds in {response_ms.to_fixed(1)} ms, and step_ms must be at most a quarter of that",
-  )
-}
-
-// Disruptions are added up exactly, so the largest possible total has to fit.
-fn check_total_disruption(loads: [Load], cases: [Case]) {
-  var total = 0.0
-  for case in cases {
-    scenarios = F64(case.generation_mw.size + 1)
-    for at, load in loads {
-      total += F64(case.load_mw[at]) * F64(load.weight) * scenarios
-    }
-  }
-
-  check(total <= 9e15, "loads: the weights are too large to add up")
-}
-
-fn resolve_stage(file: StudyFile, entry: StageEntry) -> Stage {
-  claim if succeeds { entry.describes(result) }
-
-  place = "stage \"{entry.name}\""
-  (quantity, below) = match (entry.below_hz, entry.below_bar) {
-    (some(hz), none) => {
-      check(hz < file.nominal_hz, "{place}: below_hz must be below nominal_hz")
-      (Quantity.frequency, F64(hz))
-    }
-    (none, some(bar)) => {
-      check(
-        file.limits.min_bar < bar < file.boiler.setpoint_bar,
-        "{place}: below_bar must be above min_bar and below setpoint_bar",
-      )
-      (Quantity.pressure, bar)
-    }
-    else => fail Invalid { message: "{place}: needs exactly one of below_hz and below_bar" }
-  }
-
+  (quantity, below) = entry.setting() else panic("a stage without exactly one setting is refused")
   Stage {
     name: entry.name,
     quantity,
@@ -347,69 +138,20 @@ fn resolve_stage(file: StudyFile, entry: StageEntry) -> Stage {
   }
 }
 
-fn resolve_case(file: StudyFile, entry: CaseEntry) -> Case {
+fn build_case(file: StudyFile, entry: CaseEntry) -> Case {
   proved require interlock.has_unique_names(file.loads)
-  claim if succeeds { result.is_as_entered(file, entry) }
+  claim result.is_as_entered(file, entry)
 
-  place = "case \"{entry.name}\""
-  check(not entry.generation_mw.is_empty(), "{place}: no generator is running")
-
-  var steam_t_per_h: F64 = entry.process_steam_t_per_h
-  for name, mw in entry.generation_mw {
-    generator = file.generators.first_where(generator => generator.name == name)
-      else fail Invalid { message: "{place}: no generator is named \"{name}\"" }
-    check(mw <= generator.max_mw, "{place}: \"{name}\" is above its max_mw of {generator.max_mw}")
-    steam_t_per_h += mw * generator.steam_t_per_mwh
-  }
-
-  for name, _ in entry.load_mw {
-    check(file.loads.any(load => load.name == name), "{place}: no load is named \"{name}\"")
-  }
-
-  for name, t_per_h in entry.load_steam_t_per_h {
-    check(file.loads.any(load => load.name == name), "{place}: no load is named \"{name}\"")
-    check(t_per_h >= 0.0, "{place}: load_steam_t_per_h of \"{name}\" must be 0 or more")
-  }
-
-  // Every run starts from a steady state, which the boiler has to be able to hold.
-  boiler_max_t_per_h = entry.boiler_max_t_per_h else file.boiler.max_t_per_h
-  check(
-    steam_t_per_h <= boiler_max_t_per_h + equipment.rounding,
-    "{place}: needs {steam_t_per_h.to_fixed(1)} t/h of steam before it loses the grid, "
-      + "and the boiler makes at most {boiler_max_t_per_h}",
-  )
-
-  check_step(file, "{place}: the boiler", file.boiler.fastest_response_s(boiler_max_t_per_h))
-
-  load_mw = file.loads.map(load => entry.load_mw.get(load.name) else load.mw)
-  case = Case {
+  load_mw = file.loads.map(load => entry.mw_of(load))
+  Case {
     name: entry.name,
     generation_mw: file.generators.map(generator => entry.generation_mw.get(generator.name)),
     load_mw,
-    load_steam_t_per_h: file.loads.map(
-      load => entry.load_steam_t_per_h.get(load.name) else load.steam_t_per_h
-    ),
+    load_steam_t_per_h: file.loads.map(load => entry.steam_of(load)),
     interlocks: Interlocks(file.loads, load_mw),
     process_steam_t_per_h: entry.process_steam_t_per_h,
-    boiler_max_t_per_h,
+    boiler_max_t_per_h: entry.max_steam_of(file.boiler),
   }
-
-  check_load_steam(place, case)
-  case
-}
-
-// The loads' steam is part of the process steam, so shedding them can't free more than there is.
-fn check_load_steam(place: Str, case: Case) {
-  var total = 0.0
-  for at, mw in case.load_mw {
-    if mw != 0 { total += case.load_steam_t_per_h[at] }
-  }
-
-  check(
-    total <= case.process_steam_t_per_h + equipment.rounding,
-    "{place}: its running loads take {total.to_fixed(3)} t/h of steam, "
-      + "which is more than its process_steam_t_per_h of {case.process_steam_t_per_h}",
-  )
 }
 
 // An essential load that shedding this one would stop in some case.
@@ -427,7 +169,8 @@ fn why_vital(loads: [Load], cases: [Case], load: Size) -> Text {
   "would stop the essential load \"{loads[essential].name}\""
 }
 
-fn resolve_table(
+// A table is checked as it is filled in, since it is `Table.assign` that refuses a vital load.
+fn read_table(
   file: StudyFile,
   stages: [Stage],
   cases: [Case],
