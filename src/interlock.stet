@@ -1,5 +1,6 @@
 // Which loads stop with which, in one operating case. Loads are numbered by their positions in the
 // study.
+import ./barred { BarredLoads }
 import ./equipment { Load, Megawatts }
 
 // Whether shedding `leader` takes `follower` too, when the loads are taking `load_mw`.
@@ -20,25 +21,22 @@ pub spec fn has_unique_names(loads: [Load]) -> Bool {
 
 pub type Interlocks {
   pub readonly leader_of: List<Size?>,  // The load that each one stops with.
-
-  // For each load, an essential one that shedding it would stop, which may be itself.
-  pub readonly essential_behind: List<Size?>,
+  pub readonly barred: BarredLoads,     // By this case alone.
 }
-  claim @essential_behind.size == @leader_of.size
+  claim @barred.load_count() == @leader_of.size
 
-  // The marks go all the way up each chain.
+  // A barred load bars its leader, and so all the way up its chain.
   claim every follower in 0..@leader_of.size {
     if @leader_of[follower] is some(leader) {
-      leader < @leader_of.size
-        and (@essential_behind[follower] is none or @essential_behind[leader] is not none)
+      leader < @leader_of.size and (not @barred.has(follower) or @barred.has(leader))
     }
   }
 
-// Whether it has just the links between running loads, and marks every essential load.
+// Whether it has just the links between running loads, and bars every essential load.
 pub spec fn Interlocks.is_for(self, loads: [Load], load_mw: [Megawatts]) -> Bool {
   @leader_of.size == loads.size
     and (every at, load in loads {
-      if load.essential { @essential_behind[at] is not none }
+      if load.essential { @barred.has(at) }
     })
     and every follower in 0..loads.size {
       every leader in 0..loads.size {
@@ -56,7 +54,7 @@ pub fn Interlocks.new(loads: [Load], load_mw: [Megawatts]) -> Interlocks {
   for position, load in loads {
     if not load.essential { continue }
 
-    // Go up its chain, until that ends or meets a load that is already marked, as a ring does.
+    // Go up its chain, until that ends or meets a load that is already barred, as a ring does.
     var next: Size? = position
     while next is some(at) and essential_behind[at] is none {
       invariant every follower in 0..loads.size {
@@ -72,7 +70,7 @@ pub fn Interlocks.new(loads: [Load], load_mw: [Megawatts]) -> Interlocks {
     }
   }
 
-  Interlocks { leader_of, essential_behind }
+  Interlocks { leader_of, barred: BarredLoads { essential_behind: Frozen.of(essential_behind) } }
 }
 
 // A load at 0 MW has no leader, and is nobody's.

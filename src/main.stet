@@ -24,7 +24,7 @@ Options is cli.Cli {
 // A long step makes the relays late. The deeper dip can trip the generators, or one more stage that
 // saves them, so no limit on the step is safe for every study. This tries the shortest one instead.
 fn confirm(mill: Study, label: Str, table: Table) {
-  proved require table.spares(mill.is_vital)
+  proved require table.spares(mill.barred)
   claim succeeds == trial.is_confirmed(mill, table)
 
   scenarios = scenario.required_of(mill.cases)
@@ -37,7 +37,7 @@ fn confirm(mill: Study, label: Str, table: Table) {
 
 // Saying that no tested table survives gives a verdict on every one of them.
 fn confirm_no_survivor(mill: Study, findings: Findings) {
-  proved require every tested in findings.trials { tested.table.spares(mill.is_vital) }
+  proved require every tested in findings.trials { tested.table.spares(mill.barred) }
   proved require findings.best < findings.trials.size
   claim fails
     == any tested in findings.trials { trial.survives_all(mill.at_finest_step(), tested.table) }

@@ -23,9 +23,9 @@ pub type Breakers {
   }
 
   // No load goes that is essential, or that would take an essential load with it.
-  claim spares_essentials(@table, @interlocks)
+  claim @table.spares(@interlocks.barred)
   claim every shed in @sheds {
-    shed.load < @table.stages_of.size and @interlocks.essential_behind[shed.load] is none
+    shed.load < @table.stages_of.size and not @interlocks.barred.has(shed.load)
   }
 
   // A load is shed only by a stage that lists it, or in its leader's step and after its leader.
@@ -42,13 +42,6 @@ pub type Breakers {
       if leader == shed.load { @has_shed(load, shed.step) }
     }
   }
-
-// Whether the table leaves out every load whose shedding would stop an essential one.
-pub spec fn spares_essentials(table: Table, interlocks: Interlocks) -> Bool {
-  table.stages_of.size == interlocks.leader_of.size and every load, stages in table.stages_of {
-    interlocks.essential_behind[load] is none or stages.is_empty()
-  }
-}
 
 // Whether the leader was shed before the shed at this position, and in the same step.
 pub spec fn goes_with(sheds: [Shed], at: Int, leader: Int) -> Bool {
@@ -234,7 +227,7 @@ pub fn Protection.new(
   interlocks: Interlocks,
   step_ms: Size,
 ) -> Protection {
-  proved require spares_essentials(table, interlocks)
+  proved require table.spares(interlocks.barred)
   claim identical(result.breakers.interlocks, interlocks)
   claim identical(result.stages, stages) and result.step_ms == step_ms
   claim identical(result.breakers.table, table) and result.readings.is_empty()

@@ -38,7 +38,7 @@ test "a recovery doesn't call back a trip" {
 
 test "a stage with no loads stays out of the timeline" {
   mill = varied([])
-  var protection = Protection(mill.stages, Table.empty(mill.is_vital), mill.cases[0].interlocks, 50)
+  var protection = Protection(mill.stages, Table.empty(mill.barred), mill.cases[0].interlocks, 50)
   protection.give(0, 50.0)
   expect protection.relay_events.is_empty() and not protection.is_busy()
 }

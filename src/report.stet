@@ -15,7 +15,7 @@ data Entry { scenario: Scenario, outcome: Outcome? }
 spec fn Entry.is_failure(self) -> Bool { @outcome is some(ran) and not ran.survives() }
 
 fn Entry.new(mill: Study, scenario: Scenario, table: Table) -> Entry {
-  proved require table.spares(mill.is_vital) and scenario.can_happen(mill.cases)
+  proved require table.spares(mill.barred) and scenario.can_happen(mill.cases)
   claim (result.outcome is not none) == scenario.is_required(mill.cases)
   claim result.is_failure()
     == (scenario.is_required(mill.cases) and not survives(mill, scenario, table))
@@ -25,7 +25,7 @@ fn Entry.new(mill: Study, scenario: Scenario, table: Table) -> Entry {
 }
 
 fn entries_of(mill: Study, table: Table) -> List<Entry> {
-  proved require table.spares(mill.is_vital)
+  proved require table.spares(mill.barred)
   claim survives_all(mill, table) == every entry in result { not entry.is_failure() }
 
   scenarios = scenario.all_of(mill.cases)
@@ -41,7 +41,7 @@ fn entries_of(mill: Study, table: Table) -> List<Entry> {
 pub data Report { text: Text, survives: Bool }
 
 pub fn of_findings(mill: Study, findings: Findings) -> Report {
-  proved require every tested in findings.trials { tested.table.spares(mill.is_vital) }
+  proved require every tested in findings.trials { tested.table.spares(mill.barred) }
   proved require findings.best < findings.trials.size
 
   // The table that is described is the chosen one, and the verdict is that table's.
@@ -74,7 +74,7 @@ pub fn of_findings(mill: Study, findings: Findings) -> Report {
 
 // Runs every scenario under the table, and describes what happened.
 pub fn of_table(mill: Study, heading: Str, table: Table) -> Report {
-  proved require table.spares(mill.is_vital)
+  proved require table.spares(mill.barred)
   claim result.survives == survives_all(mill, table)
 
   entries = entries_of(mill, table)
@@ -119,7 +119,9 @@ fn setting(value: F64) -> Text {
 
 fn stage_rows(mill: Study, table: Table) -> List<List<Text>> {
   // This is where a table is printed, so every caller has to show that it lists no essential load.
-  proved require table.spares(mill.loads.map(load => load.essential))
+  proved require table.stages_of.size == mill.loads.size and every at, load in mill.loads {
+    if load.essential { table.stages_of[at].is_empty() }
+  }
 
   var rows: List<List<Text>> = [["Stage", "Below", "Delay", "Breaker", "Sheds"]]
   for at, stage in mill.stages {

@@ -58,7 +58,7 @@ spec fn has_unshed_steam(plant: Plant, case: Case, sheds: [Shed]) -> Bool {
 }
 
 pub fn simulate(mill: Study, scenario: Scenario, table: Table) -> Outcome {
-  proved require table.spares(mill.is_vital)
+  proved require table.spares(mill.barred)
 
   // No load that the study marks essential is shed.
   claim every shed in result.protection.breakers.sheds {

@@ -2,6 +2,7 @@
 // best table that it hasn't yet changed. Any table can be reached in that way, so with a large
 // enough budget it tests them all.
 import parallel
+import ./barred { BarredLoads }
 import ./equipment { Quantity, Stage }
 import ./scenario
 import ./shedding { Stages, Table }
@@ -41,13 +42,14 @@ type Search {
   seen: Set<List<Stages>> = Set(),
   untested: List<Table> = [],
   is_cut_short: Bool = false,
-  is_vital: ProofOnly<List<Bool>>,
+  // The study's, which each table inherits from the one it came from.
+  barred: ProofOnly<BarredLoads>,
 }
-  claim every table in @untested { table.is_vital == @is_vital }
+  claim every table in @untested { table.barred == @barred }
 
 // The study's own tables are all tested, even if there are more of them than the budget.
 pub fn explore(mill: Study, budget: Budget) -> Findings {
-  claim every tested in result.trials { tested.table.spares(mill.is_vital) }
+  claim every tested in result.trials { tested.table.spares(mill.barred) }
 
   // Each score comes from running that table on every scenario but the blackouts.
   claim every tested in result.trials {
@@ -75,7 +77,7 @@ pub fn explore(mill: Study, budget: Budget) -> Findings {
   var search = Search {
     budget,
     untested: mill.tables.map(named => named.table),
-    is_vital: proof_only(mill.is_vital),
+    barred: proof_only(mill.barred),
   }
 
   for named in mill.tables { _ = search.seen.add(named.table.stages_of) }
@@ -84,7 +86,7 @@ pub fn explore(mill: Study, budget: Budget) -> Findings {
 
   var trials = List<Trial>(), leads = Heap<Lead>()
   loop {
-    invariant every tested in trials { tested.table.is_vital == mill.is_vital }
+    invariant every tested in trials { tested.table.barred == mill.barred }
 
     invariant every tested in trials {
       (tested.failed == 0) == trial.survives_all(mill, tested.table)
@@ -134,7 +136,7 @@ fn is_ahead(trials: [Trial], a: Lead, b: Lead) -> Bool {
 }
 
 fn Search.propose(edit self, table: Table) {
-  proved require table.is_vital == @is_vital
+  proved require table.barred == @barred
 
   if @seen.has(table.stages_of) { return }
   if @seen.size >= @budget {
@@ -150,16 +152,16 @@ fn Search.propose(edit self, table: Table) {
 // the lowest weights, either spread over the stages or all on the one that acts first. They go on
 // the frequency stages, and then on the pressure stages as well.
 fn Search.propose_starts(edit self, mill: Study, kinds: [Kind]) {
-  proved require @is_vital == mill.is_vital
+  proved require @barred == mill.barred
   claim (old @untested).is_prefix_of(@untested)
 
-  @propose(Table.empty(mill.is_vital))
+  @propose(Table.empty(mill.barred))
   if kinds.is_empty() { return }
 
-  loads = sheddable(Table.empty(mill.is_vital)).sorted_by(at => mill.loads[at].weight)
+  loads = sheddable(Table.empty(mill.barred)).sorted_by(at => mill.loads[at].weight)
   for count in 1..=loads.size {
     for is_spread in [true, false] {
-      var table = Table.empty(mill.is_vital)
+      var table = Table.empty(mill.barred)
       for kind in kinds {
         stages = kind.stages.sorted_by(at => (-mill.stages[at].below, mill.stages[at].delay_ms))
         stage_count = if is_spread { stages.size } else { 1 }
@@ -175,7 +177,7 @@ fn Search.propose_starts(edit self, mill: Study, kinds: [Kind]) {
 
 // Puts one load on another stage of this kind, or takes it off them.
 fn Search.propose_moves(edit self, table: Table, kind: Kind) {
-  proved require table.is_vital == @is_vital
+  proved require table.barred == @barred
 
   for load in sheddable(table) {
     for at in 0..=kind.stages.size {
@@ -189,7 +191,7 @@ fn Search.propose_moves(edit self, table: Table, kind: Kind) {
 
 // Has two loads change places on the stages that read this quantity.
 fn Search.propose_swaps(edit self, table: Table, quantity: Quantity) {
-  proved require table.is_vital == @is_vital
+  proved require table.barred == @barred
 
   loads = sheddable(table)
   for at, one in loads {
@@ -206,11 +208,11 @@ fn Search.propose_swaps(edit self, table: Table, quantity: Quantity) {
 fn positions(count: Size) -> List<Size> { List.filled_by(count, at => at) }
 
 fn sheddable(table: Table) -> List<Size> {
-  positions(table.stages_of.size).filter(load => not table.is_vital[load])
+  positions(table.stages_of.size).filter(load => not table.barred.has(load))
 }
 
 fn place(edit table: Table, load: Size, quantity: Quantity, stage: Size?) {
   table.assign(load, quantity, stage) catch _ {
-    panic("the search only moves loads that aren't vital")
+    panic("the search only moves loads that aren't barred")
   }
 }

@@ -8,7 +8,7 @@ fn least_disruption(mill: Study) -> Int? {
   var least: Int? = none
   choices: List<Size?> = [none, 0, 1]
   for code in 0..27 {
-    var table = Table.empty(mill.is_vital), total = 0, survives = true
+    var table = Table.empty(mill.barred), total = 0, survives = true
     table.assign(1, :frequency, choices[code % 3])
     table.assign(2, :frequency, choices[code / 3 % 3])
     table.assign(3, :frequency, choices[code / 9])

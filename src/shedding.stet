@@ -1,8 +1,10 @@
 // A shedding table says which relay stages, if any, shed each load. Loads and stages are numbered
 // by their positions in the study.
+import ./barred { BarredLoads }
 import ./equipment { Quantity }
 
-pub data VitalLoad {}
+// A load can't be listed, because shedding it would stop this essential one.
+pub data Barred { essential: Size }
 
 // The stages that list one load.
 pub data Stages { frequency: Size? = none, pressure: Size? = none }
@@ -20,36 +22,36 @@ pub spec fn Stages.has(self, stage: Int) -> Bool {
 
 pub spec fn Stages.is_empty(self) -> Bool { @frequency is none and @pressure is none }
 
-// A load is vital if it is essential, or if in some case an essential load would stop with it.
-pub type Table { pub readonly is_vital: List<Bool>, pub readonly stages_of: List<Stages> }
-  claim @stages_of.size == @is_vital.size
+pub type Table { pub readonly barred: BarredLoads, pub readonly stages_of: List<Stages> }
+  claim @stages_of.size == @barred.load_count()
 
-  // No table lists a vital load, on either kind of stage.
+  // No table lists a barred load, on either kind of stage.
   claim every load in 0..@stages_of.size {
-    if @is_vital[load] { @stages_of[load].is_empty() }
+    if @barred.has(load) { @stages_of[load].is_empty() }
   }
 
-// Whether it leaves out each load that is marked here, whatever its own marks say.
-pub spec fn Table.spares(self, is_vital: [Bool]) -> Bool {
-  @stages_of.size == is_vital.size and every load in 0..is_vital.size {
-    if is_vital[load] { @stages_of[load].is_empty() }
+// Whether it lists none of these loads. Every table spares its own `barred`, but those might be
+// another study's, so code that runs a table asks this about the study or the case in hand.
+pub spec fn Table.spares(self, barred: BarredLoads) -> Bool {
+  @stages_of.size == barred.load_count() and every load in 0..barred.load_count() {
+    if barred.has(load) { @stages_of[load].is_empty() }
   }
 }
 
 // The table that sheds nothing. Every other table is made from this one.
-pub fn Table.empty(is_vital: [Bool]) -> Table {
-  claim result.is_vital == is_vital
+pub fn Table.empty(barred: BarredLoads) -> Table {
+  claim result.barred == barred
   claim every stages in result.stages_of { stages.is_empty() }
 
-  Table { is_vital, stages_of: List.filled(is_vital.size, Stages {}) }
+  Table { barred, stages_of: List.filled(barred.load_count(), Stages {}) }
 }
 
 // Moves a load to a stage that reads this quantity, or with none takes it off those stages. Its
 // stage of the other kind stays.
 pub fn Table.assign(edit self, load: Size, quantity: Quantity, stage: Size?) {
   require load < @stages_of.size
-  claim @is_vital == old @is_vital
-  claim fails == (old @is_vital[load] and stage is not none)
+  claim @barred == old @barred
+  claim fails == ((old @barred).has(load) and stage is not none)
   claim if succeeds { @stages_of[load].on(quantity) == stage }
   claim every other: Quantity {
     if other != quantity {
@@ -61,7 +63,10 @@ pub fn Table.assign(edit self, load: Size, quantity: Quantity, stage: Size?) {
     if other != load { @stages_of[other] == old @stages_of[other] }
   }
 
-  if @is_vital[load] and stage is not none { fail VitalLoad {} }
+  if stage is not none and @barred.essential_behind[load] is some(essential) {
+    fail Barred { essential }
+  }
+
   match quantity {
     :frequency => @stages_of[load].frequency = stage
     :pressure => @stages_of[load].pressure = stage
@@ -70,7 +75,7 @@ pub fn Table.assign(edit self, load: Size, quantity: Quantity, stage: Size?) {
 
 pub fn Table.loads_of(self, stage: Size) -> List<Size> {
   claim every load in result { load < @stages_of.size and @stages_of[load].has(stage) }
-  claim every load in result { not @is_vital[load] }
+  claim every load in result { not @barred.has(load) }
   claim every load, assigned in @stages_of {
     if assigned.has(stage) { result.has(load) }
   }

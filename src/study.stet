@@ -3,6 +3,7 @@ part study_checks, study_file, study_spec
 
 import json { Json }
 import scan
+import ./barred { BarredLoads }
 import ./equipment { Amount, Boiler, Generator, Limits, Load, Megawatts, Milliseconds, Name }
 import ./equipment { Positive, Quantity, Stage }
 import ./interlock { Interlocks }
@@ -34,7 +35,7 @@ pub type Study {
   pub readonly boiler: Boiler,
   pub readonly generators: List<Generator>,
   pub readonly loads: List<Load>,
-  pub readonly is_vital: List<Bool>,  // The loads that no table may list.
+  pub readonly barred: BarredLoads,
   pub readonly stages: List<Stage>,
   pub readonly cases: List<Case>,
   pub readonly tables: List<NamedTable>,
@@ -42,19 +43,15 @@ pub type Study {
   claim every case in @cases { case.lines_up_with(@generators, @loads) }
   claim every case in @cases { case.interlocks.is_for(@loads, case.load_mw) }
 
-  // Every essential load is vital, and so is one that would take an essential load with it.
-  claim @is_vital.size == @loads.size
+  // Every essential load is barred, and so is one that would take an essential load with it.
+  claim @barred.load_count() == @loads.size
   claim every at, load in @loads {
-    if load.essential { @is_vital[at] }
+    if load.essential { @barred.has(at) }
   }
-  claim every case in @cases {
-    every at in 0..@loads.size {
-      if case.interlocks.essential_behind[at] is not none { @is_vital[at] }
-    }
-  }
+  claim every case in @cases { @barred.includes(case.interlocks.barred) }
 
-  // The engineer's tables carry those marks.
-  claim every named in @tables { named.table.is_vital == @is_vital }
+  // The engineer's tables bar the same loads.
+  claim every named in @tables { named.table.barred == @barred }
 
   // A run's last `settled_for_ms` comes after its generator has tripped, in whole steps too.
   claim @generator_trip_ms + @limits.settled_for_ms < @duration_ms
@@ -107,7 +104,7 @@ pub fn parse(text: Str) -> Study {
   check_file(file)
   stages = file.stages.map(entry => build_stage(entry))
   cases = file.cases.map(entry => build_case(file, entry))
-  is_vital = List.filled_by(file.loads.size, load => essential_behind(cases, load) is not none)
+  barred = BarredLoads.union(file.loads.size, cases.map(case => case.interlocks.barred))
 
   Study {
     nominal_hz: file.nominal_hz,
@@ -118,10 +115,10 @@ pub fn parse(text: Str) -> Study {
     boiler: file.boiler,
     generators: file.generators,
     loads: file.loads,
-    is_vital,
+    barred,
     stages,
     cases,
-    tables: file.tables.map(entry => read_table(file, stages, cases, is_vital, entry)),
+    tables: file.tables.map(entry => read_table(file, stages, barred, entry)),
   }
 }
 
@@ -154,38 +151,22 @@ fn build_case(file: StudyFile, entry: CaseEntry) -> Case {
   }
 }
 
-// An essential load that shedding this one would stop in some case.
-fn essential_behind(cases: [Case], load: Size) -> Size? {
-  for case in cases {
-    if case.interlocks.essential_behind[load] is some(essential) { return essential }
-  }
-
-  none
-}
-
-fn why_vital(loads: [Load], cases: [Case], load: Size) -> Text {
-  if loads[load].essential { return "is essential" }
-  essential = essential_behind(cases, load) else panic("the load is vital")
-  "would stop the essential load \"{loads[essential].name}\""
-}
-
-// A table is checked as it is filled in, since it is `Table.assign` that refuses a vital load.
+// A table is checked as it is filled in, since it is `Table.assign` that refuses a barred load.
 fn read_table(
   file: StudyFile,
   stages: [Stage],
-  cases: [Case],
-  is_vital: [Bool],
+  barred: BarredLoads,
   entry: TableEntry,
 ) -> NamedTable {
-  proved require is_vital.size == file.loads.size
+  proved require barred.load_count() == file.loads.size
   proved require stages.size == file.stages.size
     and every at, stage in stages { file.stages[at].describes(stage) }
   claim if succeeds {
-    result.table.is_vital == is_vital and result.is_as_entered(file, entry)
+    result.table.barred == barred and result.is_as_entered(file, entry)
   }
 
   place = "table \"{entry.name}\""
-  var table = Table.empty(is_vital)
+  var table = Table.empty(barred)
   for stage_name, load_names in entry.shed {
     stage = file.stages.find_where(stage => stage.name == stage_name)
       else fail Invalid { message: "{place}: no stage is named \"{stage_name}\"" }
@@ -194,8 +175,13 @@ fn read_table(
       load = file.loads.find_where(load => load.name == name)
         else fail Invalid { message: "{place}: no load is named \"{name}\"" }
       check(table.stages_of[load].on(quantity) is none, "{place}: \"{name}\" is listed twice")
-      table.assign(load, quantity, stage) catch shedding.VitalLoad(_) {
-        reason = why_vital(file.loads, cases, load)
+      table.assign(load, quantity, stage) catch shedding.Barred(e) {
+        reason = if file.loads[load].essential {
+          "is essential"
+        } else {
+          "would stop the essential load \"{file.loads[e.essential].name}\""
+        }
+
         fail Invalid { message: "{place}: \"{name}\" {reason}, and can't be shed" }
       }
     }

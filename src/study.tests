@@ -225,8 +225,8 @@ test "a table can't list a load that would take an essential one with it" {
   expect refusal([link("mill", "pumps")]) == "accepted"
 }
 
-test "a load is vital only if its whole chain to an essential load runs in one case" {
-  (crush_load_mw, night_load_mw, is_vital) = each(
+test "a load is barred only if its whole chain to an essential load runs in one case" {
+  (crush_load_mw, night_load_mw, is_barred) = each(
     (`{"irrigation": 0}`, `{"pumps": 0}`, [true, true, false, false]),
     (`{"mill": 0}`, `{"pumps": 0}`, [true, false, false, false]),
     (`{"mill": 0}`, `{}`, [true, true, false, true]),
@@ -239,5 +239,5 @@ test "a load is vital only if its whole chain to an essential load runs in one c
     set_json("cases.crush.load_mw", crush_load_mw),
     set_json("cases.night.load_mw", night_load_mw),
   ])
-  expect mill.is_vital == is_vital
+  expect List.filled_by(4, load => mill.barred.has(load)) == is_barred
 }

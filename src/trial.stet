@@ -14,15 +14,13 @@ pub data Trial {
 
 // For the claims about many runs. To a proof, this is none only if the run panics.
 fn known_outcome(mill: Study, scenario: Scenario, table: Table) -> run.Outcome? {
-  proved require table.spares(mill.is_vital)
+  proved require table.spares(mill.barred)
 
   run.simulate(mill, scenario, table)
 }
 
 pub spec fn survives(mill: Study, scenario: Scenario, table: Table) -> Bool {
-  table.spares(mill.is_vital)
-    and known_outcome(mill, scenario, table) is some(ran)
-    and ran.survives()
+  table.spares(mill.barred) and known_outcome(mill, scenario, table) is some(ran) and ran.survives()
 }
 
 // Whether the table survives every case alone, and with each trip that leaves a generator running.
@@ -38,7 +36,7 @@ pub spec fn is_confirmed(mill: Study, table: Table) -> Bool {
 }
 
 pub spec fn failure_count(mill: Study, scenarios: [Scenario], table: Table) -> Int {
-  require table.spares(mill.is_vital)
+  require table.spares(mill.barred)
 
   scenarios.count(
     scenario => known_outcome(mill, scenario, table) is some(ran) and not ran.survives()
@@ -47,13 +45,13 @@ pub spec fn failure_count(mill: Study, scenarios: [Scenario], table: Table) -> I
 
 // In thousandths.
 pub spec fn total_disruption(mill: Study, scenarios: [Scenario], table: Table) -> Int {
-  require table.spares(mill.is_vital)
+  require table.spares(mill.barred)
 
   scenarios.sum(scenario => known_outcome(mill, scenario, table)?.disruption.units else 0)
 }
 
 pub fn of_table(mill: Study, scenarios: [Scenario], table: Table) -> Trial {
-  proved require table.spares(mill.is_vital)
+  proved require table.spares(mill.barred)
   claim identical(result.table, table)
   claim (result.failed == 0) == every scenario in scenarios { survives(mill, scenario, table) }
   claim result.failed == failure_count(mill, scenarios, table)
@@ -74,7 +72,7 @@ pub fn of_table(mill: Study, scenarios: [Scenario], table: Table) -> Trial {
 
 // Unlike a trial, this stops at the first scenario that the table fails.
 pub fn passes(mill: Study, scenarios: [Scenario], table: Table) -> Bool {
-  proved require table.spares(mill.is_vital)
+  proved require table.spares(mill.barred)
   claim result == every scenario in scenarios { survives(mill, scenario, table) }
 
   scenarios.all(scenario => run.simulate(mill, scenario, table).survives())
@@ -83,7 +81,7 @@ pub fn passes(mill: Study, scenarios: [Scenario], table: Table) -> Bool {
 // The scenarios that a table has to survive. Those that this one fails come first, since they are
 // the likeliest to rule out another.
 pub fn failures_first(mill: Study, table: Table) -> List<Scenario> {
-  proved require table.spares(mill.is_vital)
+  proved require table.spares(mill.barred)
   claim every each: Scenario { result.has(each) == each.is_required(mill.cases) }
 
   required = scenario.required_of(mill.cases)

@@ -9,7 +9,7 @@ test "a trial adds up its scenarios" {
   scenarios = scenario.all_of(mill.cases)
   installed = of_table(mill, scenarios, mill.tables[0].table)
   expect installed.failed == 0 and installed.disruption == 0 + 15 + (15 + 6 + 2)
-  nothing = of_table(mill, scenarios, Table.empty(mill.is_vital))
+  nothing = of_table(mill, scenarios, Table.empty(mill.barred))
   expect nothing.failed == 2 and nothing.disruption == 0
 }
 
@@ -18,7 +18,7 @@ test "a table that only delays a collapse is still nearer to surviving" {
   trip_of_a = [Scenario { case: 0, tripped: 0 }]
   some_shed = of_table(mill, trip_of_a, mill.tables[0].table)
   expect some_shed.failed == 1
-  expect some_shed.is_better_than(of_table(mill, trip_of_a, Table.empty(mill.is_vital)))
+  expect some_shed.is_better_than(of_table(mill, trip_of_a, Table.empty(mill.barred)))
 }
 
 test "a survivor beats any table that fails, however little that one sheds" {
@@ -28,8 +28,7 @@ test "a survivor beats any table that fails, however little that one sheds" {
 
 test "a tie goes to the table with fewer loads, and then to the earlier" {
   expect best_of([trial(0, 5), trial(0, 5)]) == 0
-  expect best_of([trial(0, 5), Trial { ..trial(0, 5), table: Table.empty(varied([]).is_vital) }])
-    == 1
+  expect best_of([trial(0, 5), Trial { ..trial(0, 5), table: Table.empty(varied([]).barred) }]) == 1
 }
 
 test "in a tie, a load on two stages counts as two" {
