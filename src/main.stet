@@ -1,12 +1,10 @@
 // The command: reads a study file, and reports on it.
 import cli
 import io
-import parallel
 import system
 import ./report { Report }
-import ./scenario
-import ./search { Findings }
-import ./shedding { Table }
+import ./search
+import ./step_check { check_same_verdict, check_still_no_survivor, has_same_verdict }
 import ./study { Study }
 import ./trial
 
@@ -21,41 +19,8 @@ Options is cli.Cli {
   file as "STUDY", table as "--table NAME", max_tables as "--max-tables N"
 }
 
-// A long step makes the relays late. The deeper dip can trip the generators, or one more stage that
-// saves them, so no limit on the step is safe for every study. This tries the shortest one instead.
-fn confirm(mill: Study, label: Str, table: Table) {
-  proved require table.spares(mill.barred)
-  claim succeeds == trial.is_confirmed(mill, table)
-
-  scenarios = scenario.required_of(mill.cases)
-  survives = trial.of_table(mill, scenarios, table).failed == 0
-  if survives == (trial.of_table(mill.at_finest_step(), scenarios, table).failed == 0) { return }
-
-  (coarse, fine) = if survives { ("survives", "fails") } else { ("fails", "survives") }
-  fail step_too_long("{label} {coarse} at {mill.step_ms} ms, but {fine} at 1 ms")
-}
-
-// Saying that no tested table survives gives a verdict on every one of them.
-fn confirm_no_survivor(mill: Study, findings: Findings) {
-  proved require every tested in findings.trials { tested.table.spares(mill.barred) }
-  proved require findings.best < findings.trials.size
-  claim fails
-    == any tested in findings.trials { trial.survives_all(mill.at_finest_step(), tested.table) }
-
-  fine = mill.at_finest_step()
-  scenarios = trial.failures_first(fine, findings.trials[findings.best].table)
-  verdicts = parallel.map(findings.trials, tested => trial.passes(fine, scenarios, tested.table))
-  if verdicts.has(true) {
-    fail step_too_long("no tested table survives at {mill.step_ms} ms, but one does at 1 ms")
-  }
-}
-
-fn step_too_long(reason: Str) -> study.Invalid {
-  study.Invalid { message: "step_ms is too long for this study: {reason}" }
-}
-
 fn named_table_report(mill: Study, name: Str) -> Report {
-  claim fails == ((every each in mill.tables { each.name != name }) or confirm failed _)
+  claim fails == ((every each in mill.tables { each.name != name }) or check_same_verdict failed _)
   claim if succeeds {
     any each in mill.tables {
       each.name == name and result.survives == trial.survives_all(mill, each.table)
@@ -64,7 +29,7 @@ fn named_table_report(mill: Study, name: Str) -> Report {
 
   named = mill.tables.first_where(named => named.name == name)
     else fail study.Invalid { message: "no table is named \"{name}\"" }
-  confirm(mill, "table \"{name}\"", named.table)
+  check_same_verdict(mill, "table \"{name}\"", named.table)
   report.of_table(mill, "Table \"{name}\"", named.table)
 }
 
@@ -76,18 +41,21 @@ fn search_report(mill: Study, budget: search.Budget) -> Report {
     }
   }
 
-  claim fails == (confirm failed _ or confirm_no_survivor failed _)
+  claim fails == (check_same_verdict failed _ or check_still_no_survivor failed _)
 
   // The engineer's own tables get verdicts too.
   claim if succeeds {
-    every named in mill.tables { trial.is_confirmed(mill, named.table) }
+    every named in mill.tables { has_same_verdict(mill, named.table) }
   }
 
-  for named in mill.tables { confirm(mill, "table \"{named.name}\"", named.table) }
+  for named in mill.tables {
+    check_same_verdict(mill, "table \"{named.name}\"", named.table)
+  }
+
   findings = search.explore(mill, budget)
   best = findings.trials[findings.best]
-  confirm(mill, "the best table found", best.table)
-  if best.failed > 0 and mill.step_ms > 1 { confirm_no_survivor(mill, findings) }
+  check_same_verdict(mill, "the best table found", best.table)
+  if best.failed > 0 { check_still_no_survivor(mill, findings) }
   report.of_findings(mill, findings)
 }
 
@@ -120,7 +88,7 @@ fn run(options: Options) -> u8 {
   }
 
   // That verdict would be the same in steps of 1 ms.
-  claim before report.of_table(described, _, table) { trial.is_confirmed(described, table) }
+  claim before report.of_table(described, _, table) { has_same_verdict(described, table) }
 
   // If a search says that no tested table survives, none of them does in steps of 1 ms.
   claim before report.of_findings(searched, findings) {

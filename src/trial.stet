@@ -30,11 +30,6 @@ pub spec fn survives_all(mill: Study, table: Table) -> Bool {
   }
 }
 
-// Whether the table's verdict owes nothing to the length of the study's step.
-pub spec fn is_confirmed(mill: Study, table: Table) -> Bool {
-  survives_all(mill, table) == survives_all(mill.at_finest_step(), table)
-}
-
 pub spec fn failure_count(mill: Study, scenarios: [Scenario], table: Table) -> Int {
   require table.spares(mill.barred)
 
@@ -68,25 +63,6 @@ pub fn of_table(mill: Study, scenarios: [Scenario], table: Table) -> Trial {
   }
 
   Trial { table, failed, disruption, strain }
-}
-
-// Unlike a trial, this stops at the first scenario that the table fails.
-pub fn passes(mill: Study, scenarios: [Scenario], table: Table) -> Bool {
-  proved require table.spares(mill.barred)
-  claim result == every scenario in scenarios { survives(mill, scenario, table) }
-
-  scenarios.all(scenario => run.simulate(mill, scenario, table).survives())
-}
-
-// The scenarios that a table has to survive. Those that this one fails come first, since they are
-// the likeliest to rule out another.
-pub fn failures_first(mill: Study, table: Table) -> List<Scenario> {
-  proved require table.spares(mill.barred)
-  claim every each: Scenario { result.has(each) == each.is_required(mill.cases) }
-
-  required = scenario.required_of(mill.cases)
-  failed = required.filter(each => not run.simulate(mill, each, table).survives())
-  failed + required.filter(each => not failed.has(each))
 }
 
 // Survivors come first, by disruption and then by the fewest listings. Among tables that fail, the
