@@ -2,8 +2,8 @@
 // follows the plant past the end of its run, with no stage acting, to see whether it meets trouble.
 import ./course { Course, Span }
 import ./equipment { Limits }
+import ./failure { Failure }
 import ./plant { Plant }
-import ./run { Failure }
 
 const fewest_minutes = 10
 const most_minutes = 60

@@ -2,7 +2,8 @@
 import printf
 import unicode { Align }
 import ./equipment { Thousandths }
-import ./run { Failure, Outcome }
+import ./failure { Failure }
+import ./run { Outcome }
 import ./scenario { Scenario }
 import ./search { Findings }
 import ./shedding { Table }

@@ -1,6 +1,7 @@
 // Runs one scenario under one shedding table, and judges it.
 import ./aftermath { Bounds }
 import ./equipment { Thousandths }
+import ./failure { Failure }
 import ./interlock { stops_with }
 import ./plant { Plant }
 import ./protection { Protection, Shed, goes_with, may_shed, sheds_when_due }
@@ -9,16 +10,6 @@ import ./shedding { Table }
 import ./study { Case, Study }
 import ./timing { Schedule }
 import ./watch { Reading, Watch }
-
-pub type Failure =
-  | steam_lost(ms: Int)
-  | underfrequency(ms: Int)
-  | overfrequency(ms: Int)
-  | unsettled
-  | steam_running_out
-  | drifting
-  | still_shedding
-  | about_to_shed
 
 pub data Outcome {
   watch: Watch,
