@@ -1,18 +1,21 @@
 // The course that a plant takes when it is left alone. A search follows thousands of these for
 // minutes on end, which would be too slow in a run's steps, and a run's method makes a lightly
-// damped swing grow if its steps are long. So this takes Runge-Kutta steps, each as long as its
-// estimated error allows.
+// damped swing grow if its steps are long. So this takes *strides* by a Runge-Kutta method, each as
+// long as its estimated error allows. They have nothing to do with the study's `step_ms`.
 import ./plant { Plant, bar_at, speed_at }
 
-// A step's error may be this share of how far it moves the plant. It's a share so that a swing
+// A stride's error may be this share of how far it moves the plant. It's a share so that a swing
 // grows or dies at the right rate even while it is tiny.
 const tolerance = 1e-4
 
 // A plant at rest moves by less than this, from rounding alone.
 const noise = 1e-12
 
-// Longer steps would add up enough rounding to disturb a plant that is exactly in balance.
+// Longer strides would add up enough rounding to disturb a plant that is exactly in balance.
 const longest_ms = 500
+
+const third = 1.0 / 3.0
+const sixth = 1.0 / 6.0
 
 // A length of time, and the extremes within it.
 pub data Span { ms: Int, lowest_hz: F64, highest_hz: F64, lowest_bar: F64 }
@@ -22,34 +25,34 @@ data Point { state: List<F64>, rates: List<F64> }
 
 pub type Course {
   plant: Plant,
-  weights: List<F64>,
+  weights: List<F64>,  // These put the values of a state on one scale.
   now: Point,
-  next: Point,       // Where the step that was last tried would end.
-  stage: Point,      // Scratch space.
-  step_ms: Int = 1,  // The length to try next.
+  next: Point,         // Where the stride that was last tried would end.
+  probe: Point,        // A point on the way there, at which the rates are sampled.
+  stride_ms: Int = 1,  // The length to try next.
 }
-  claim @step_ms >= 1
+  claim @stride_ms >= 1
 
 pub fn Course.new(plant: Plant) -> Course {
   var now = Point { state: plant.state(), rates: plant.state() }
   plant.find_rates(now.state, edit now.rates)
-  Course { plant, weights: plant.full_scale().map(full => 1.0 / full), now, next: now, stage: now }
+  Course { plant, weights: plant.full_scale().map(full => 1.0 / full), now, next: now, probe: now }
 }
 
-// Takes one step, of at most `most_ms`. If `is_quiet` rejects its span, the step is 1 ms long, so
-// that what happens first is seen first.
+// Takes one stride, of at most `most_ms`. If `is_quiet` rejects its span, the stride is 1 ms long,
+// so that what happens first is seen first.
 pub fn Course.advance(edit self, most_ms: Int, is_quiet: fn(Span) -> Bool) -> Span {
   require most_ms >= 1
   claim 1 <= result.ms <= most_ms
 
-  var ms = min(@step_ms, most_ms)
+  var ms = min(@stride_ms, most_ms)
   loop {
-    error = @try_step(F64(ms) / 1000.0)
+    @try_stride(F64(ms) / 1000.0)
+    error = @error(F64(ms) / 1000.0)
     span = @span(ms)
     if ms == 1 or (error <= 1.0 and is_quiet(span)) {
       swap(edit @now, edit @next)
-      growth = min(0.9 / error.sqrt().sqrt(), 2.0)
-      @step_ms = (F64(ms) * growth).ceil().to_int_clamped(1, longest_ms)
+      @stride_ms = stride_after(ms, error)
       return span
     }
 
@@ -57,28 +60,45 @@ pub fn Course.advance(edit self, most_ms: Int, is_quiet: fn(Span) -> Bool) -> Sp
   }
 }
 
-// Works out `next` by the classical method of order four, and returns its error as a share of what
-// is allowed. That goes by a method of order three, which has the rates at `next` as its last
-// stage.
-fn Course.try_step(edit self, seconds: F64) -> F64 {
-  for at, value in @now.state {
-    @next.state[at] = value + @now.rates[at] * (seconds / 6.0)
-    @stage.state[at] = value + @now.rates[at] * (seconds / 2.0)
+// The estimated error goes as the fourth power of a stride's length, so dividing by its fourth root
+// gives a stride that would just be allowed. This aims a tenth short of that, so that few strides
+// are tried twice, and at most doubles, since a tiny error says little about a much longer stride.
+fn stride_after(ms: Int, error: F64) -> Int {
+  growth = min(0.9 / error.sqrt().sqrt(), 2.0)
+  (F64(ms) * growth).ceil().to_int_clamped(1, longest_ms)
+}
+
+// Works out `next` by the classical method of order four. That samples the rates at the start,
+// twice halfway and at the end, and each sample places the probe for the one after it. The middle
+// two count for a third of the stride each, and the others for a sixth.
+fn Course.try_stride(edit self, seconds: F64) {
+  halfway = seconds / 2.0
+  for at, rate in @now.rates {
+    @next.state[at] = @now.state[at] + rate * (seconds / 6.0)
+    @probe.state[at] = @now.state[at] + rate * halfway
   }
 
-  for (share, reach) in [(1.0 / 3.0, 0.5), (1.0 / 3.0, 1.0), (1.0 / 6.0, 1.0)] {
-    @plant.find_rates(@stage.state, edit @stage.rates)
-    for at, rate in @stage.rates {
-      @next.state[at] += rate * (seconds * share)
-      @stage.state[at] = @now.state[at] + rate * (seconds * reach)
+  for ahead in [halfway, seconds] {
+    @plant.find_rates(@probe.state, edit @probe.rates)
+    for at, rate in @probe.rates {
+      @next.state[at] += rate * (seconds * third)
+      @probe.state[at] = @now.state[at] + rate * ahead
     }
   }
 
+  @plant.find_rates(@probe.state, edit @probe.rates)
+  for at, rate in @probe.rates { @next.state[at] += rate * (seconds * sixth) }
+
   @next.state[bar_at] = @plant.vented(@next.state[bar_at])
   @plant.find_rates(@next.state, edit @next.rates)
+}
+
+// The error of the stride that was last tried, as a share of what is allowed. It is the gap to a
+// method of order three, which differs only in taking its last sample at `next`.
+fn Course.error(self, seconds: F64) -> F64 {
   var gap = 0.0, moved = 0.0
   for at, weight in @weights {
-    gap += (@next.rates[at] - @stage.rates[at]).abs() * weight
+    gap += (@next.rates[at] - @probe.rates[at]).abs() * weight
     moved += (@next.state[at] - @now.state[at]).abs() * weight
   }
 

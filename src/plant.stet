@@ -1,5 +1,12 @@
 // The physics of the island: one bus, on which every rotor turns together, and one steam header.
 // Speed is a fraction of nominal. Powers are in MW, and steam flows in t/h.
+//
+// The physics is here twice. `Plant.step` moves a run on by the study's fixed step, at which relays
+// read and breakers open. `Plant.find_rates`, in plant_rates.stet, gives the same equations as
+// rates, so that a Course can follow the minutes after a run in far longer strides. A change to one
+// belongs in both. Keep them apart, since course.tests checks one by the other.
+part plant_rates
+
 import ./equipment { Boiler, Generator, SpeedExponent }
 import ./study { Case, Study }
 
@@ -205,15 +212,30 @@ fn Plant.load_mw(self, speed: F64) -> F64 {
   terms[0] + speed * (terms[1] + speed * (terms[2] + speed * terms[3]))
 }
 
-// The flow through each valve is in proportion to the pressure.
+// The steam that the process and the turbines take at this pressure. The flow through each valve is
+// in proportion to the pressure, and `turbines_t_per_h` is theirs at the setpoint.
+fn Plant.drawn_at(self, turbines_t_per_h: F64, bar: F64) -> F64 {
+  (@process_t_per_h + turbines_t_per_h) * (bar / @boiler.setpoint_bar)
+}
+
 fn Plant.drawn_t_per_h(self) -> F64 {
-  at_setpoint = @process_t_per_h + @units.sum(unit => unit.valve_mw * unit.steam_t_per_mwh)
-  at_setpoint * (@bar / @boiler.setpoint_bar)
+  @drawn_at(@units.sum(unit => unit.valve_mw * unit.steam_t_per_mwh), @bar)
 }
 
 // The shortfall, in t/h, that lowers the pressure by one bar in a second.
 fn Plant.storage(self) -> F64 { @boiler.storage_kg_per_bar * 3.6 }
 
+// The firing follows the steam that is drawn, plus a correction for the pressure. That correction's
+// gain gives the loop a damping ratio of 0.7, as a well tuned controller has.
+fn Plant.asked_t_per_h(self, drawn: F64, bar: F64) -> F64 {
+  correction = (@boiler.setpoint_bar - bar) * (@storage() / (2.0 * @boiler.firing_lag_s))
+  (drawn + correction).clamp(0.0, @boiler_max_t_per_h)
+}
+
+// The safety valves vent whatever would raise the pressure above their setting.
+pub fn Plant.vented(self, bar: F64) -> F64 { bar.clamp(0.0, @boiler.relief_bar) }
+
+// Moves on by one of the study's steps.
 pub fn Plant.step(edit self) {
   claim every at: Size { @has_load(at) == (old self).has_load(at) }
   claim every at: Size { @has_generator(at) == (old self).has_generator(at) }
@@ -244,58 +266,8 @@ fn Plant.step_rotors(edit self) {
   @speed = max(speed * speed + gained_mj / stored_mj, 0.0).sqrt()
 }
 
-// The firing follows the steam that is drawn, plus a correction for the pressure. That correction's
-// gain gives the loop a damping ratio of 0.7, as a well tuned controller has.
-fn Plant.asked_t_per_h(self, drawn: F64, bar: F64) -> F64 {
-  correction = (@boiler.setpoint_bar - bar) * (@storage() / (2.0 * @boiler.firing_lag_s))
-  (drawn + correction).clamp(0.0, @boiler_max_t_per_h)
-}
-
-// The safety valves vent whatever would raise the pressure above their setting.
-pub fn Plant.vented(self, bar: F64) -> F64 { bar.clamp(0.0, @boiler.relief_bar) }
-
 fn Plant.step_steam(edit self) {
   drawn = @drawn_t_per_h()
   @made_t_per_h += (@asked_t_per_h(drawn, @bar) - @made_t_per_h) * @firing_share
   @bar = @vented(@bar + (@made_t_per_h - drawn) * (@step_s / @storage()))
-}
-
-// Positions in a state. From `units_at` on, it has each unit's valve and then its shaft power.
-pub const speed_at = 0
-pub const bar_at = 1
-const made_at = 2
-const units_at = 3
-
-// All that changes in a step.
-pub fn Plant.state(self) -> List<F64> {
-  [@speed, @bar, @made_t_per_h] + @units.flat_map(unit => [unit.valve_mw, unit.shaft_mw])
-}
-
-// What each value of a state is measured against.
-pub fn Plant.full_scale(self) -> List<F64> {
-  [1.0, @boiler.setpoint_bar, @boiler_max_t_per_h]
-    + @units.flat_map(unit => [unit.max_mw, unit.max_mw])
-}
-
-// How much each value of this state changes in a second. These are the equations that `step`
-// solves.
-pub fn Plant.find_rates(self, state: [F64], edit rates: [F64]) {
-  speed = state[speed_at]
-  bar = @vented(state[bar_at])
-  pressure = bar / @boiler.setpoint_bar
-  var total_mw = 0.0, turbines_t_per_h = 0.0, stored_mj = @demand.stored_mj
-  for index, unit in @units {
-    at = units_at + 2 * index
-    (valve_mw, shaft_mw) = (state[at], state[at + 1])
-    rates[at] = (unit.asked_mw(speed) - valve_mw) / unit.governor_lag_s
-    rates[at + 1] = (valve_mw * pressure - shaft_mw) / unit.turbine_lag_s
-    total_mw += shaft_mw
-    turbines_t_per_h += valve_mw * unit.steam_t_per_mwh
-    stored_mj += unit.stored_mj
-  }
-
-  drawn = (@process_t_per_h + turbines_t_per_h) * pressure
-  rates[speed_at] = (total_mw - @load_mw(speed)) / (2.0 * stored_mj * speed)
-  rates[bar_at] = (state[made_at] - drawn) / @storage()
-  rates[made_at] = (@asked_t_per_h(drawn, bar) - state[made_at]) / @boiler.firing_lag_s
 }
