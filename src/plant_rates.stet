@@ -20,8 +20,8 @@ pub fn Plant.full_scale(self) -> List<F64> {
 }
 
 // How much each value of this state changes in a second. These are the equations that `step`
-// solves.
-pub fn Plant.find_rates(self, state: [F64], edit rates: [F64]) {
+// solves. A search spends most of its time here, and is slower if this isn't inline.
+pub inline fn Plant.find_rates(self, state: [F64], edit rates: [F64]) {
   speed = state[speed_at]
   bar = @vented(state[bar_at])
   pressure = bar / @boiler.setpoint_bar
